@@ -1,0 +1,107 @@
+// Turns, scores and the end of a game.
+import ./column { Book, Both, ClampRow, Column, Row, Slide, leaf_count, leaves_per_book, order_of }
+import ./grip { Bundle, Glue }
+
+pub const pages_to_win = 10
+
+// The glue dries as a game goes on, since two careful players could otherwise dodge for a long
+// time.
+pub const fresh_glue = 40
+pub const dry_glue = 10
+pub const glue_step = 5
+pub const turns_per_glue_step = 10
+
+pub type Move = slide(row: Row, slide: Slide) | clamp(row: ClampRow) | pull
+
+// What a pull would do, for one of the books.
+pub data Tally { takes: Int, loses: Int }
+
+pub type Game {
+  pub readonly column: Column,
+  pub readonly to_move: Book = :yellow,
+  pub readonly turns_taken: Size = 0,
+  pub readonly gained: Both<Int> = Both { yellow: 0, white: 0 },
+  pub readonly winner: Book? = none,
+}
+  // Each page that one book has gained is one that the other has lost.
+  claim size_of(@column, :yellow) == leaves_per_book + @gained.yellow - @gained.white
+  claim (@winner is none) == (@gained.yellow < pages_to_win and @gained.white < pages_to_win)
+  claim if @winner is some(book) { @gained.of(book) >= @gained.of(book.rival()) }
+
+fn size_of(column: Column, book: Book) -> Int { column.leaves.count(leaf => leaf.book == book) }
+
+pub fn Game.new(take column: Column) -> Game {
+  require size_of(column, :yellow) == leaves_per_book
+
+  Game { column }
+}
+
+pub fn Game.glue(self) -> Glue {
+  max(dry_glue, fresh_glue - @turns_taken / turns_per_glue_step * glue_step)
+}
+
+// This is none once the glue is as weak as it gets.
+pub fn Game.turns_until_glue_dries(self) -> Int? {
+  if @glue() == dry_glue { return none }
+  turns_per_glue_step - @turns_taken % turns_per_glue_step
+}
+
+pub fn Game.bundles(self) -> List<Bundle> { grip.bundles(@column, @glue()) }
+
+pub fn Game.tally(self, book: Book) -> Tally {
+  Tally {
+    takes: grip.loss(@column, @glue(), book.rival()),
+    loses: grip.loss(@column, @glue(), book),
+  }
+}
+
+pub fn Game.allows(self, move: Move) -> Bool {
+  if @winner is not none { return false }
+  match move {
+    :slide(row, slide) => @column.leaves[row].book == @to_move and @column.can_slide(row, slide)
+    :clamp(row) => row != @column.clamps.of(@to_move)
+    :pull => grip.loss(@column, @glue(), @to_move.rival()) > 0
+  }
+}
+
+// Every turn goes through here, whether it's a player's, the opponent's or only imagined.
+pub fn Game.after(self, move: Move) -> Game {
+  require @allows(move)
+  spec before = @column.leaves
+  spec now = result.column.leaves
+  claim result.to_move != @to_move
+
+  // Pages of one book never pass through each other, and none is ever made or lost.
+  claim move == :pull or every book: Book { order_of(now, book) == order_of(before, book) }
+  claim if move == :pull {
+    every row in 0..leaf_count { now[row].id == before[row].id }
+  }
+
+  // Only a pull scores, and it scores just what was counted beforehand.
+  claim move == :pull or result.gained == @gained
+  claim if move == :pull {
+    result.column == grip.pulled(@column, @glue())
+      and result.gained.of(@to_move) == @gained.of(@to_move) + @tally(@to_move).takes
+      and result.gained.of(result.to_move) == @gained.of(result.to_move) + @tally(@to_move).loses
+  }
+
+  var column = @column, gained = @gained
+  match move {
+    :slide(row, slide) => column.slide(row, slide)
+    :clamp(row) => column.move_clamp(@to_move, row)
+    :pull => {
+      tally = @tally(:yellow)
+      gained = Both { yellow: gained.yellow + tally.takes, white: gained.white + tally.loses }
+      column = grip.pulled(@column, @glue())
+    }
+  }
+
+  winner = winner_of(gained, @to_move)
+  Game { column, gained, winner, to_move: @to_move.rival(), turns_taken: @turns_taken + 1 }
+}
+
+// One pull can bring both books to ten. The higher total then wins, and a tie goes to the caller.
+fn winner_of(gained: Both<Int>, caller: Book) -> Book? {
+  leader = if gained.of(caller) >= gained.of(caller.rival()) { caller } else { caller.rival() }
+  if gained.of(leader) >= pages_to_win { leader } else { none }
+}

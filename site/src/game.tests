@@ -1,0 +1,104 @@
+import ./column { Leaf }
+import ./deal { deal }
+import ./sketch { column_of }
+
+// With fresh glue, a pull here tears out two white pages and the yellow page between them.
+pub fn tense_game(to_move: Book) -> Game {
+  sketch = "w1 w1 w1 w1 w1 w1 w1 w1 y1 y1 y1 y1 w3 y3 w3 y1"
+  Game { column: column_of(sketch, yellow_clamp: 0, white_clamp: 0), to_move }
+}
+
+// The same, after each book has gained as many pages as the other.
+pub fn late_game(to_move: Book, gained: Int) -> Game {
+  require 0 <= gained < pages_to_win
+
+  Game { ..tense_game(to_move), gained: Both { yellow: gained, white: gained } }
+}
+
+// Plays those of the moves that are allowed when their turn comes.
+pub fn game_after(seed: u32, moves: [Move]) -> Game {
+  var game = deal(seed)
+  for move in moves {
+    if game.allows(move) { game = game.after(move) }
+  }
+
+  game
+}
+
+test "a player moves only their own pages, and can't pass by leaving the clamp where it is" {
+  game = tense_game(:yellow)
+  expect game.allows(:slide(8, :tuck)) and not game.allows(:slide(7, :tuck))
+  expect game.allows(:clamp(1)) and not game.allows(:clamp(0))
+}
+
+test "a pull can't be called with nothing to take" { expect not deal(1).allows(:pull) }
+
+test "a pull scores for both books, whoever calls it" {
+  game = tense_game(each(Book.yellow, Book.white)).after(:pull)
+  expect game.gained == Both { yellow: 2, white: 1 } and game.winner is none
+}
+
+test "the tenth page wins, and nobody moves after that" {
+  expect late_game(:yellow, 7).after(:pull).winner is none
+  game = late_game(:yellow, 8).after(:pull)
+  expect game.winner == :yellow and not game.allows(:clamp(5))
+}
+
+test "if both books reach ten, the higher total wins, and a tie goes to the caller" {
+  expect late_game(:white, 9).after(:pull).winner == :yellow
+  caller = each(Book.yellow, Book.white)
+  expect winner_of(Both { yellow: 10, white: 10 }, caller) == caller
+}
+
+test "the glue loses five every ten turns, down to ten" {
+  games = [0, 9, 10, 59, 60, 500].map(turns_taken => Game { ..deal(1), turns_taken })
+  expect games.map(game => Int(game.glue())) == [40, 40, 35, 15, 10, 10]
+  expect games.map(game => game.turns_until_glue_dries()) == [10, 1, 10, 1, none, none]
+}
+
+// Works out a pull in a second way, by counting the notches that two pages both cover.
+fn model_pull(column: Column, glue: Int) -> List<Book> {
+  leaves = column.leaves
+  var sizes: List<Int> = [1], held: List<Int> = [0], owners: List<Book> = [leaves[0].book]
+  for row in 1..20 {
+    if leaves[row].book == leaves[row - 1].book {
+      sizes[sizes.size - 1] += 1
+      continue
+    }
+
+    notches = [1, 2, 3, 4, 5].count(at => covers(leaves[row], at) and covers(leaves[row - 1], at))
+    jaws = Book.all.count(book => row - column.clamps.of(book) is 1..=3)
+    held[held.size - 1] += notches * (row + 10 * jaws)
+    held.push(notches * (row + 10 * jaws))
+    sizes.push(1)
+    owners.push(leaves[row].book)
+  }
+
+  var books = List<Book>()
+  for at, book in owners {
+    books.grow_by(sizes[at], if held[at] > glue * sizes[at] { book.rival() } else { book })
+  }
+
+  books
+}
+
+fn covers(leaf: Leaf, notch: Int) -> Bool {
+  if leaf.book == :yellow { notch <= 2 + leaf.depth } else { notch >= 4 - leaf.depth }
+}
+
+test "pulls match a plain model, and so do the bundles that are shown" (
+  seed: u32,
+  moves: [Move; 90],
+) {
+  game = game_after(seed, moves)
+  expected = model_pull(game.column, game.glue())
+  if game.allows(:pull) {
+    expect game.after(:pull).column.leaves.map(leaf => leaf.book) == expected
+  }
+
+  shown = game.bundles().flat_map(bundle => {
+    List.filled(bundle.size(), if bundle.tears() { bundle.book.rival() } else { bundle.book })
+  })
+
+  expect shown == expected
+}
