@@ -25,6 +25,7 @@ pub type Game {
 }
   // Each page that one book has gained is one that the other has lost.
   claim size_of(@column, :yellow) == leaves_per_book + @gained.yellow - @gained.white
+  claim size_of(@column, :white) == leaves_per_book + @gained.white - @gained.yellow
   claim (@winner is none) == (@gained.yellow < pages_to_win and @gained.white < pages_to_win)
   claim if @winner is some(book) { @gained.of(book) >= @gained.of(book.rival()) }
 

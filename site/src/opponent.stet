@@ -1,0 +1,45 @@
+// Chooses the computer's moves.
+import random
+import ./game { Move }
+import ./search { Foresight, Search, pull_pays }
+
+// `whim` is the most that chance adds to a move's value, in hundredths of a page.
+pub table Level | title: Str   | foresight: Foresight | whim: Int | manner: Str {
+  trainee       | "Trainee"    | 1                    | 110       | "Looks at one move, and is easily distracted."
+  operator      | "Operator"   | 2                    | 20        | "Thinks about your answer."
+  supervisor    | "Supervisor" | 4                    | 6         | "Looks four turns ahead."
+}
+
+// Returns none if the search has found no move, as when the game is over.
+pub fn choose(search: Search, level: Level, seed: u32) -> Move? {
+  spec game = search.game
+  spec me = game.to_move
+  claim (result is none) == search.plans.is_empty()
+  claim if result is some(move) { game.allows(move) }
+
+  // It pulls only after counting what its own book would lose.
+  claim if result == some(Move.pull) {
+    game.after(:pull).winner == me or game.tally(me).takes > game.tally(me).loses
+  }
+
+  // So its own pull never hands over the game, and either wins or leaves its book thicker.
+  claim if result == some(Move.pull) {
+    after = game.after(:pull)
+    after.winner != me.rival()
+      and (after.winner == me
+        or after.column.leaves.count(leaf => leaf.book == me)
+          > game.column.leaves.count(leaf => leaf.book == me))
+  }
+
+  // The luck depends on the turn, so that taking a move back doesn't roll the dice again.
+  var rng = random.new(Int(seed) + search.game.turns_taken)
+  var choice: Move? = none, best = 0
+  for plan in search.plans {
+    invariant if choice == some(Move.pull) { pull_pays(search.game) }
+
+    value = plan.value + rng.below(level.whim)
+    if choice is none or value > best { (choice, best) = (plan.move, value) }
+  }
+
+  choice
+}

@@ -1,0 +1,31 @@
+import ./deal { deal }
+import ./game { game_after, late_game, tense_game }
+
+test "a pull pays if it takes more than it loses" {
+  expect pull_pays(tense_game(:yellow))
+  expect not pull_pays(tense_game(:white))
+}
+
+test "every allowed slide and clamp move is searched" (seed: u32, move: Move) {
+  game = deal(seed)
+  expect finished(game, 1).plans.any(plan => plan.move == move) == game.allows(move)
+}
+
+test "a winning pull is the best plan" {
+  plans = finished(late_game(:yellow, 8), each(1, 2, 3)).plans
+  expect plans.max_by(plan => plan.value)?.move == Move.pull
+}
+
+fn plain_value(game: Game, turns: Int) -> Int {
+  if turns == 0 or game.winner is not none { return estimate(game) }
+  moves = all_moves.filter(move => is_sound(game, move))
+  moves.map(move => -plain_value(game.after(move), turns - 1)).max() else panic("no moves")
+}
+
+test "pruning changes no plan's value" {
+  tucks = List.filled_by(30, turn => Move.slide(turn * 7 % 20, :tuck))
+  game = game_after(each(1, 2), tucks)
+  for plan in finished(game, 3).plans {
+    expect plan.value == -plain_value(game.after(plan.move), 2)
+  }
+}
