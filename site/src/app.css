@@ -1,0 +1,1 @@
+.desk { --board-height: 90dvh; overflow: clip }

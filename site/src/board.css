@@ -1,0 +1,13 @@
+/* The box is never wider than the drawing, so its height alone sets the scale. */
+svg {
+  display: block;
+  width: min(100%, var(--board-height) * 900 / 688);
+  height: var(--board-height);
+  margin-inline: auto;
+  overflow: visible;
+  text-anchor: middle;
+  user-select: none;
+  -webkit-user-select: none;
+}
+
+svg :global(text), svg :global(tspan) { dominant-baseline: central }

@@ -1,0 +1,41 @@
+// The drawing of the two books, with every number that decides a pull.
+import ./books { Cover, Shading, Sheet }
+import ./clamp { Clamp, Pressure }
+import ./column { Book }
+import ./game { Game }
+import ./gauges { Strap, Teeth }
+import ./grip
+import ./layout { half_width }
+
+pub view Board(game: Game) {
+  live poses = layout.poses(game.column)
+
+  // On a narrow screen the spines are sliced off, so that the numbers stay large enough to read.
+  <svg
+    id="board"
+    viewBox="{-half_width} 0 {2.0 * half_width} {layout.height}"
+    preserveAspectRatio="xMidYMid slice"
+    role="group"
+    aria-label="The two books"
+  >
+    for book in Book.all {
+      <Shading book={book}/>
+      <Pressure row={game.column.clamps.of(book)}/>
+    }
+    for row, leaf in game.column.leaves {
+      <Sheet
+        leaf={leaf}
+        pose={@poses[leaf.id]}
+        is_tearing={grip.is_torn(game.column, game.glue(), row)}
+      />
+    }
+    for book in Book.all {
+      <Cover book={book} page_count={game.column.leaves.count(leaf => leaf.book == book)}/>
+      <Clamp book={book} row={game.column.clamps.of(book)}/>
+    }
+    <g class="gauges">
+      for contact in grip.contacts(game.column) { <Teeth column={game.column} contact={contact}/> }
+      for bundle in game.bundles() { <Strap bundle={bundle}/> }
+    </g>
+  </svg>
+}

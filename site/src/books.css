@@ -1,0 +1,26 @@
+.rope { stroke: #c9a36b; stroke-width: 12 }
+.twist { stroke: #7d5c2e; stroke-width: 12; stroke-dasharray: 2.5 7 }
+.board { fill: none; stroke: var(--cover); stroke-width: 9; stroke-linecap: round }
+.spine { fill: var(--cover) }
+
+.cover text {
+  fill: #101c26;
+  font-size: 14px;
+  font-weight: 800;
+  letter-spacing: 0.08em;
+  text-transform: uppercase;
+}
+
+.book-yellow .curve { fill: url(#shading-yellow) }
+.book-white .curve { fill: url(#shading-white) }
+.paper { fill: var(--paper); transition: fill 0.6s }
+.heading { fill: var(--ink); font: 700 14px var(--font-heading) }
+
+.print {
+  stroke: var(--ink);
+  stroke-width: 1.5;
+  stroke-dasharray: 13 2 6 2 1 2 1 2 9 6;
+  opacity: 0.22;
+}
+
+.rip { fill: none; stroke: var(--tearing); stroke-width: 3; stroke-linejoin: round }
