@@ -1,1 +1,42 @@
-.desk { --board-height: 90dvh; overflow: clip }
+main {
+  --panel-width: 24.5rem;
+  --board-height: max(30rem, min(100dvh - 5.75rem, (100vw - var(--panel-width)) * 1.3));
+  display: grid;
+  grid-template:
+    "desk header" auto
+    "desk turn" auto
+    "desk notes" 1fr / minmax(0, 1fr) var(--panel-width);
+  min-height: 100dvh;
+  background: var(--panel);
+  color: var(--chalk);
+}
+
+header { grid-area: header; padding: 1rem 1.25rem 0.75rem }
+h1 { margin: 0; font: italic 700 1.7rem/1.15 var(--font-heading) }
+header p { margin: 0.2rem 0 0; color: var(--faint); font-size: 0.8rem }
+
+.desk {
+  grid-area: desk;
+  position: sticky;
+  top: 0;
+  align-self: start;
+  display: grid;
+  grid-template-columns: minmax(0, 1fr);
+  align-content: center;
+  min-height: 100dvh;
+  overflow: clip;
+  background: radial-gradient(ellipse at center, #1f3943, var(--desk) 75%);
+}
+
+.turn { grid-area: turn; padding-inline: 1.25rem }
+
+@media (max-width: 860px) {
+  main {
+    --board-height: min(143vw, 44rem);
+    grid-template: "header" "desk" "turn" "notes" 1fr / minmax(0, 1fr);
+  }
+
+  h1 { font-size: 1.4rem }
+  .desk { position: static; min-height: 0 }
+  .turn { padding: 0 }
+}

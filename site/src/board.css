@@ -11,3 +11,6 @@ svg {
 }
 
 svg :global(text), svg :global(tspan) { dominant-baseline: central }
+
+.movable { cursor: grab }
+.gauges { pointer-events: none }

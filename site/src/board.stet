@@ -5,7 +5,11 @@ import ./column { Book }
 import ./game { Game }
 import ./gauges { Strap, Teeth }
 import ./grip
+import ./hand
 import ./layout { half_width }
+import ./session
+
+fn is_movable(book: Book) -> Bool { session.is_players_turn and book == session.position.to_move }
 
 pub view Board(game: Game) {
   live poses = layout.poses(game.column)
@@ -27,11 +31,20 @@ pub view Board(game: Game) {
         leaf={leaf}
         pose={@poses[leaf.id]}
         is_tearing={grip.is_torn(game.column, game.glue(), row)}
+        class.movable={is_movable(leaf.book)}
+        class.held={hand.held_leaf == leaf.id}
+        on.click={hand.try_leaf(leaf.id)}
       />
     }
     for book in Book.all {
       <Cover book={book} page_count={game.column.leaves.count(leaf => leaf.book == book)}/>
-      <Clamp book={book} row={game.column.clamps.of(book)}/>
+      <Clamp
+        book={book}
+        row={game.column.clamps.of(book)}
+        class.movable={is_movable(book)}
+        class.held={is_movable(book) and hand.trial is some(:clamp(_))}
+        on.click={if is_movable(book) { hand.try_clamp(0) }}
+      />
     }
     <g class="gauges">
       for contact in grip.contacts(game.column) { <Teeth column={game.column} contact={contact}/> }

@@ -24,3 +24,6 @@
 }
 
 .rip { fill: none; stroke: var(--tearing); stroke-width: 3; stroke-linejoin: round }
+
+.movable:hover .paper { stroke: white; stroke-width: 2 }
+.leaf.held .paper { stroke: white; stroke-width: 3; filter: drop-shadow(0 0 7px var(--paper)) }

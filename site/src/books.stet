@@ -30,11 +30,17 @@ pub view Cover(book: Book, page_count: Int) {
   </g>
 }
 
-pub view Sheet(leaf: Leaf, pose: Pose, is_tearing: Bool) {
+pub view Sheet(leaf: Leaf, pose: Pose, is_tearing: Bool, ...g) {
   side = layout.side_of(leaf.book)
   top = pose.y - leaf_thickness / 2.0
 
-  <g class="leaf book-{leaf.book.name}" class.tearing={is_tearing} id="leaf-{leaf.id}">
+  <g
+    class="leaf book-{leaf.book.name}"
+    class.tearing={is_tearing}
+    id="leaf-{leaf.id}"
+    role="presentation"
+    ...
+  >
     <path class="curve" d={pose.curve(side)}/>
     <g class="flat">
       <rect class="paper" x={pose.left()} y={top} width={pose.width()} height={leaf_thickness}/>

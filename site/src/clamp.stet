@@ -7,14 +7,16 @@ const frame_x = 79.0
 const jaw_length = 52.0
 const opening = F64(clamp_span) * layout.row_height
 
-pub view Clamp(book: Book, row: ClampRow) {
+pub view Clamp(book: Book, row: ClampRow, ...g) {
   side = layout.side_of(book)
   frame = "M{frame_x - jaw_length} 0 H{frame_x} V{opening} h{-jaw_length}"
 
   <g
     class="clamp book-{book.name}"
     id="clamp-{book.name}"
+    role="presentation"
     style.translate="0 {layout.seam_y(row)}px"
+    ...
   >
     <g transform="scale({side} 1)">
       <path class="outline" d={frame}/>

@@ -86,7 +86,7 @@ pub fn Game.after(self, move: Move) -> Game {
       and result.gained.of(result.to_move) == @gained.of(result.to_move) + @tally(@to_move).loses
   }
 
-  var column = @column, gained = @gained
+  var column = copy @column, gained = @gained
   match move {
     :slide(row, slide) => column.slide(row, slide)
     :clamp(row) => column.move_clamp(@to_move, row)

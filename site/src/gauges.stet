@@ -21,7 +21,7 @@ pub view Teeth(column: Column, contact: Contact) {
         rx="2"
       />
     }
-    <rect class="tag" x="-15" y="-9" width="30" height="18" rx="5"/>
+    <rect class="tag" x="-13" y="-8" width="26" height="16" rx="4"/>
     <text>"{contact.grip}"</text>
   </g>
 }

@@ -1,0 +1,24 @@
+/* Every stage of a turn gets the same room, so that nothing below it jumps. */
+section {
+  display: grid;
+  gap: 0.5rem;
+  align-content: space-between;
+  min-height: 12.5rem;
+  padding: 0.9rem 1rem 1rem;
+  border-top: 4px solid var(--paper);
+  border-radius: 4px 4px 10px 10px;
+  background: #1b2f38;
+  outline: none;
+}
+
+h2 { margin: 0; color: var(--paper); font: 700 1.25rem/1.2 var(--font-heading) }
+p { margin: 0 }
+.prompt { color: var(--faint) }
+
+.buttons { display: flex; gap: 0.5rem }
+.segmented { display: flex; width: 100% }
+button { flex: 1 }
+
+.forecast strong { padding: 0.15em 0.45em; border-radius: 5px; background: var(--rule); white-space: nowrap }
+.forecast .gain { background: var(--grip); color: var(--panel) }
+.forecast .loss { background: var(--tearing); color: white }

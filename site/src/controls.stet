@@ -1,0 +1,119 @@
+// Says whose turn it is, and offers that player's moves.
+import icons { Icon }
+import ./column { Book, ClampRow, Row, Slide }
+import ./game { Move, Tally }
+import ./hand
+import ./names
+import ./session
+import ./words
+
+pub view Controls() {
+  game = session.position
+
+  <section
+    id="controls"
+    class="book-{(game.winner else game.to_move).name}"
+    tabindex="-1"
+    aria-label="This turn"
+  >
+    if game.winner is some(winner) {
+      <Ending winner={winner}/>
+    } else if hand.trial is some(move) {
+      <Trying move={move}/>
+    } else {
+      <Choosing/>
+    }
+  </section>
+}
+
+view Choosing() {
+  game = session.position
+  tally = game.tally(game.to_move)
+
+  <h2>"{names.color(game.to_move)} to move"</h2>
+  <p class="prompt">"Pick a {game.to_move.name} page to tuck or withdraw."</p>
+  <Forecast when="A pull now" tally={tally}/>
+  <div class="buttons">
+    <button on.click={hand.try_clamp(0)}>"Move clamp"</button>
+
+    // The second half of a double click on the last move mustn't call the next player's pull.
+    <button
+      class.primary={tally.takes > tally.loses}
+      disabled={not game.allows(:pull)}
+      on.click={if event.click_count < 2 { session.play(:pull) }}
+    >
+      "Call a pull"
+    </button>
+  </div>
+}
+
+view Trying(move: Move) {
+  <h2>{words.proposal(session.position, move)}</h2>
+  match move {
+    :slide(row, slide) => <SlideChoice row={row} chosen={slide}/>
+    :clamp(row) => <ClampChoice row={row}/>
+    :pull => <p class="prompt">"Every red bundle changes books."</p>
+  }
+  <Forecast
+    when={if move == :pull { "This pull" } else { "A pull after this" }}
+    tally={hand.shown.tally(session.position.to_move)}
+  />
+  <div class="buttons">
+    <button on.click={hand.cancel()}>"Cancel"</button>
+    <button id="confirm" class="primary" disabled={not hand.can_confirm} on.click={hand.confirm()}>
+      "Make this move"
+    </button>
+  </div>
+}
+
+view SlideChoice(row: Row, chosen: Slide) {
+  <div class="segmented" role="group" aria-label="Direction">
+    for slide in [Slide.withdraw, Slide.tuck] {
+      <button
+        aria-pressed={slide == chosen}
+        disabled={not session.position.column.can_slide(row, slide)}
+        on.click={hand.try_slide(slide)}
+      >
+        if slide == :tuck {
+          "Tuck" <Icon name={icons.arrow_down_right}/>
+        } else {
+          <Icon name={icons.arrow_up_left}/> "Withdraw"
+        }
+      </button>
+    }
+  </div>
+}
+
+view ClampChoice(row: ClampRow) {
+  <div class="buttons">
+    <button disabled={row == 0} on.click={hand.try_clamp(-1)}>
+      <Icon name={icons.arrow_up}/>"Raise"
+    </button>
+    <button disabled={ClampRow.of(row + 1) is none} on.click={hand.try_clamp(1)}>
+      <Icon name={icons.arrow_down}/>"Lower"
+    </button>
+  </div>
+}
+
+view Forecast(when: Str, tally: Tally) {
+  <p class="forecast">
+    "{when} would "
+    <strong class.gain={tally.takes > 0}>"take {tally.takes}"</strong>
+    " and "
+    <strong class.loss={tally.loses > 0}>"lose {tally.loses}"</strong>
+  </p>
+}
+
+view Ending(winner: Book) {
+  gained = session.position.gained
+
+  <h2>"The {names.title(winner)} win"</h2>
+  <p class="prompt">
+    "They gained {words.pages(gained.of(winner))} to {gained.of(winner.rival())}"
+    if gained.yellow == gained.white {
+      ", and a tie goes to the book that called the pull."
+    } else {
+      ", in {session.position.turns_taken} turns."
+    }
+  </p>
+}

@@ -1,0 +1,78 @@
+import test_tabs { css, open_tab }
+import ./playing { forecast, grips, headline, opening_grips, pick, scores, tuck }
+
+with test_tabs
+
+test "picking a page shows its tuck, and Cancel puts it back" {
+  tab = open_tab("/")
+  pick(tab, "Florists")
+  expect headline(tab) == "Tuck Florists under Patel" and tab.is_disabled("Withdraw")
+  expect grips(tab) == "12 13 14 5 17 36 38 11 12 13 14 16 17 18 19"
+  expect tab.texts(css(".strap.tearing")) == ["53/40", "74/40"]
+  expect tab.texts(css(".leaf.tearing")).sorted() == ["Florists", "Patel"]
+  expect forecast(tab) == "A pull after this would take 1 and lose 1"
+  tab.click("Cancel")
+  expect grips(tab) == opening_grips and headline(tab) == "Yellow to move"
+}
+
+test "the rival's pages and clamp can't be picked, and there's nothing to pull at first" {
+  tab = open_tab("/")
+  pick(tab, "Novak")
+  tab.click(css("#clamp-white text"))
+  expect headline(tab) == "Yellow to move" and tab.is_disabled("Call a pull")
+}
+
+test "a clamp has to end up somewhere new" {
+  tab = open_tab("/")
+  tab.click("Move clamp")
+  expect tab.is_disabled("Make this move")
+  for _ in 0..10 { tab.click("Lower") }
+  expect tab.is_disabled("Lower") and headline(tab) == "Clamp from Inns to Wong"
+  expect forecast(tab) == "A pull after this would take 1 and lose 2"
+  tab.click("Make this move")
+  expect grips(tab) == "12 13 14 5 8 11 12 13 14 16 27 28 29"
+  expect headline(tab) == "White to move" and forecast(tab) == "A pull now would take 2 and lose 1"
+}
+
+test "a page that's been tucked can be withdrawn" {
+  tab = open_tab("/")
+  tuck(tab, "Florists")
+  tuck(tab, "Torres")
+  pick(tab, "Florists")
+  tab.click("Withdraw")
+  expect headline(tab) == "Withdraw Florists over Patel"
+  tab.click("Make this move")
+  expect grips(tab) == "12 13 14 5 18 11 12 13 28 16 17 18 19"
+}
+
+test "a pull moves the marked pages to the other book, and scores them" {
+  tab = open_tab("/")
+
+  // This leaves Inns and Joiners as a safe pair. Wong's tuck then holds them by 34 + 38.
+  tuck(tab, "Inns")
+  tuck(tab, "Wong")
+  expect tab.texts(css(".strap.book-yellow")).last() == "72/80"
+  tuck(tab, "Anvils")
+  tuck(tab, "Wong")
+  expect tab.texts(css(".strap.tearing")) == ["91/80", "57/40"]
+  tab.click("Call a pull")
+  expect scores(tab) == "Yellow 1 of 10, White 2 of 10"
+  expect (tab.count(css(".book-yellow .won")), tab.count(css(".book-white .won"))) == (1, 2)
+  yellow = tab.texts(css(".leaf.book-yellow"))
+  expect yellow.size == 9 and yellow.has("Wong") and not yellow.has("Inns")
+  expect tab.count(css(".leaf")) == 20
+}
+
+test "the glue weakens when the scoreboard says that it will" {
+  tab = open_tab("/")
+  for heading in [
+    "Anvils", "Novak", "Anvils", "Novak", "Dentists", "Patel", "Dentists", "Patel", "Engines",
+  ] {
+    tuck(tab, heading)
+  }
+
+  expect tab.texts(css(".glue")) == ["Glue bears 40 a page and weakens in 1 turn"]
+  tuck(tab, "Quinn")
+  expect tab.texts(css(".glue")) == ["Glue bears 35 a page and weakens in 10 turns"]
+  expect tab.texts(css(".strap")).last() == "19/35"
+}

@@ -1,0 +1,32 @@
+.scoreboard {
+  display: grid;
+  grid-template-columns: 1fr auto 1fr;
+  gap: clamp(0.75rem, 5vw, 5rem);
+  align-items: center;
+  width: min(100%, 52rem);
+  margin-inline: auto;
+  padding: 0.6rem 1rem 0.4rem;
+}
+
+p { margin: 0; line-height: 1.25; white-space: nowrap }
+small { color: var(--faint); font: 0.8rem var(--font-sans) }
+
+.score p { color: var(--paper); font: 700 1.1rem/1.4 var(--font-heading) }
+.score strong { font-size: 1.5rem }
+.score.book-white { text-align: end }
+
+.slots { display: flex; gap: 2% }
+.book-white .slots { flex-direction: row-reverse }
+
+.slots span {
+  flex: 1;
+  aspect-ratio: 5 / 6;
+  border-radius: 1px 35% 1px 1px;
+  background: var(--rule);
+  transition: background 0.6s;
+}
+
+.slots .won { background: var(--paper) }
+
+.glue { display: grid; font-size: 0.9rem; text-align: center }
+.glue strong { color: var(--grip); font-size: 1.2rem }
