@@ -1,18 +1,24 @@
 import ./board { Board }
 import ./controls { Controls }
 import ./hand
+import ./new_game { NewGame }
 import ./scoreboard { Scoreboard }
+import ./toolbar { Toolbar }
 
 view Page() {
+  var is_starting = false
+
   <main class="dark">
     <header>
       <h1>"Leaves That Will Not Part"</h1>
       <p>"A tug-of-war for two phone books. Steal ten pages to win."</p>
+      <Toolbar on.new_game={@is_starting = true}/>
     </header>
     <div class="desk">
       <Scoreboard game={hand.shown}/>
       <Board game={hand.shown}/>
     </div>
-    <div class="turn"><Controls/></div>
+    <div class="turn"><Controls on.new_game={@is_starting = true}/></div>
+    if @is_starting { <NewGame on.close={@is_starting = false}/> }
   </main>
 }

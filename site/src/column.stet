@@ -1,5 +1,7 @@
 // The single column in which the two books' pages overlap, and the ways that a page moves in it.
 
+import json { Json }
+
 pub const leaves_per_book = 10
 pub const leaf_count = 2 * leaves_per_book
 pub const deepest = 3
@@ -39,6 +41,8 @@ pub table Slide | step: Int {
   tuck          | 1
   withdraw      | -1
 }
+
+pub Slide is Json
 
 // Each clamp is known by the top row between its jaws.
 pub type Column { pub readonly leaves: List<Leaf>, pub readonly clamps: Both<ClampRow> }

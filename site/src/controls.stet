@@ -7,7 +7,7 @@ import ./names
 import ./session
 import ./words
 
-pub view Controls() {
+pub view Controls(on.new_game) {
   game = session.position
 
   <section
@@ -18,6 +18,7 @@ pub view Controls() {
   >
     if game.winner is some(winner) {
       <Ending winner={winner}/>
+      <button class="primary" on.click={on.new_game()}>"Play again"</button>
     } else if hand.trial is some(move) {
       <Trying move={move}/>
     } else {

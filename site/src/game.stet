@@ -1,4 +1,5 @@
 // Turns, scores and the end of a game.
+import json { Json }
 import ./column { Book, Both, ClampRow, Column, Row, Slide, leaf_count, leaves_per_book, order_of }
 import ./grip { Bundle, Glue }
 
@@ -12,6 +13,7 @@ pub const glue_step = 5
 pub const turns_per_glue_step = 10
 
 pub type Move = slide(row: Row, slide: Slide) | clamp(row: ClampRow) | pull
+pub Move is Json
 
 // What a pull would do, for one of the books.
 pub data Tally { takes: Int, loses: Int }

@@ -1,5 +1,15 @@
 // Steps that the page tests share. A first visit deals yywywyyywwwywywwywyw.
-import test_tabs { BrowserTab, css }
+import json
+import test_tabs { BrowserTab, css, open_tab }
+import ./game { Move }
+import ./record { Record }
+
+pub fn open_game(moves: List<Move>) -> BrowserTab {
+  tab = open_tab("/")
+  tab.store(:local, "game", json.encode(Record { moves }))
+  tab.reload()
+  tab
+}
 
 pub fn pick(tab: BrowserTab, heading: Str) { tab.click(css(".heading", text: heading)) }
 

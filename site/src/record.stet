@@ -1,9 +1,11 @@
 // A game is kept as its deal and its moves, so every position on the page is one that the rules
 // made.
+import json { Json }
 import ./deal { deal }
 import ./game { Game, Move }
 
 pub data Record { seed: u32 = 1, moves: List<Move> = [] }
+pub Record is Json
 
 // A move, and the position that it was made in.
 pub data Turn { before: Game, move: Move } where before.allows(move)
@@ -24,4 +26,11 @@ pub fn Record.replay(self) -> Replay {
 
 pub fn Record.followed_by(self, move: Move) -> Record {
   Record { ..self, moves: @replay().turns.map(turn => turn.move) + [move] }
+}
+
+// Takes back the last move, if there is one.
+pub fn Record.undone(self) -> Record? {
+  turns = @replay().turns
+  if turns.is_empty() { return none }
+  Record { ..self, moves: @moves[..turns.size - 1] }
 }

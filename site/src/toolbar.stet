@@ -1,0 +1,14 @@
+// The buttons that aren't moves.
+import icons { Icon }
+import ./session
+
+pub view Toolbar(on.new_game) {
+  <div class="toolbar">
+    <button class="ghost small" disabled={not session.can_undo} on.click={session.undo()}>
+      <Icon name={icons.undo_2}/>"Undo"
+    </button>
+    <button class="ghost small" on.click={on.new_game()}>
+      <Icon name={icons.shuffle}/>"New game"
+    </button>
+  </div>
+}
