@@ -1,6 +1,7 @@
 import ./board { Board }
 import ./controls { Controls }
 import ./hand
+import ./history { History }
 import ./new_game { NewGame }
 import ./scoreboard { Scoreboard }
 import ./toolbar { Toolbar }
@@ -19,6 +20,7 @@ view Page() {
       <Board game={hand.shown}/>
     </div>
     <div class="turn"><Controls on.new_game={@is_starting = true}/></div>
+    <div class="notes"><History/></div>
     if @is_starting { <NewGame on.close={@is_starting = false}/> }
   </main>
 }

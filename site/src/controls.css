@@ -3,7 +3,7 @@ section {
   display: grid;
   gap: 0.5rem;
   align-content: space-between;
-  min-height: 12.5rem;
+  min-height: 15rem;
   padding: 0.9rem 1rem 1rem;
   border-top: 4px solid var(--paper);
   border-radius: 4px 4px 10px 10px;
@@ -22,3 +22,5 @@ button { flex: 1 }
 .forecast strong { padding: 0.15em 0.45em; border-radius: 5px; background: var(--rule); white-space: nowrap }
 .forecast .gain { background: var(--grip); color: var(--panel) }
 .forecast .loss { background: var(--tearing); color: white }
+
+.news { min-height: 2.7em; color: var(--faint); font-size: 0.85rem; line-height: 1.35 }

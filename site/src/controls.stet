@@ -16,9 +16,20 @@ pub view Controls(on.new_game) {
     tabindex="-1"
     aria-label="This turn"
   >
+    <p class="news" role="status">
+      if session.turns.last() is some(turn) {
+        {words.report(turn, session.current)}
+      } else {
+        "Grip a white bundle until its strap turns red. Then pull, if it hasn't slipped away."
+      }
+    </p>
     if game.winner is some(winner) {
       <Ending winner={winner}/>
       <button class="primary" on.click={on.new_game()}>"Play again"</button>
+    } else if session.thinker is some(level) {
+      <h2>"The {level.title} is counting…"</h2>
+      <Forecast when="For you, a pull now" tally={game.tally(:yellow)}/>
+      <button disabled>"Please hold"</button>
     } else if hand.trial is some(move) {
       <Trying move={move}/>
     } else {
@@ -31,8 +42,16 @@ view Choosing() {
   game = session.position
   tally = game.tally(game.to_move)
 
-  <h2>"{names.color(game.to_move)} to move"</h2>
-  <p class="prompt">"Pick a {game.to_move.name} page to tuck or withdraw."</p>
+  <hgroup>
+    <h2>
+      if session.current.rival == :friend {
+        "{names.color(game.to_move)} to move"
+      } else {
+        "Your move"
+      }
+    </h2>
+    <p class="prompt">"Pick a {game.to_move.name} page to tuck or withdraw."</p>
+  </hgroup>
   <Forecast when="A pull now" tally={tally}/>
   <div class="buttons">
     <button on.click={hand.try_clamp(0)}>"Move clamp"</button>

@@ -1,10 +1,10 @@
-import test_tabs { css, open_tab }
-import ./playing { forecast, grips, headline, opening_grips, pick, scores, tuck }
+import test_tabs { css }
+import ./playing { forecast, grips, headline, open_game, opening_grips, pick, scores, tuck }
 
 with test_tabs
 
 test "picking a page shows its tuck, and Cancel puts it back" {
-  tab = open_tab("/")
+  tab = open_game([])
   pick(tab, "Florists")
   expect headline(tab) == "Tuck Florists under Patel" and tab.is_disabled("Withdraw")
   expect grips(tab) == "12 13 14 5 17 36 38 11 12 13 14 16 17 18 19"
@@ -16,14 +16,14 @@ test "picking a page shows its tuck, and Cancel puts it back" {
 }
 
 test "the rival's pages and clamp can't be picked, and there's nothing to pull at first" {
-  tab = open_tab("/")
+  tab = open_game([])
   pick(tab, "Novak")
   tab.click(css("#clamp-white text"))
   expect headline(tab) == "Yellow to move" and tab.is_disabled("Call a pull")
 }
 
 test "a clamp has to end up somewhere new" {
-  tab = open_tab("/")
+  tab = open_game([])
   tab.click("Move clamp")
   expect tab.is_disabled("Make this move")
   for _ in 0..10 { tab.click("Lower") }
@@ -35,7 +35,7 @@ test "a clamp has to end up somewhere new" {
 }
 
 test "a page that's been tucked can be withdrawn" {
-  tab = open_tab("/")
+  tab = open_game([])
   tuck(tab, "Florists")
   tuck(tab, "Torres")
   pick(tab, "Florists")
@@ -46,7 +46,7 @@ test "a page that's been tucked can be withdrawn" {
 }
 
 test "a pull moves the marked pages to the other book, and scores them" {
-  tab = open_tab("/")
+  tab = open_game([])
 
   // This leaves Inns and Joiners as a safe pair. Wong's tuck then holds them by 34 + 38.
   tuck(tab, "Inns")
@@ -64,7 +64,7 @@ test "a pull moves the marked pages to the other book, and scores them" {
 }
 
 test "the glue weakens when the scoreboard says that it will" {
-  tab = open_tab("/")
+  tab = open_game([])
   for heading in [
     "Anvils", "Novak", "Anvils", "Novak", "Dentists", "Patel", "Dentists", "Patel", "Engines",
   ] {

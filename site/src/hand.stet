@@ -59,3 +59,8 @@ pub fn confirm() {
     session.play(move)
   }
 }
+
+pub fn undo() {
+  cancel()
+  session.undo()
+}

@@ -1,15 +1,34 @@
+// Asks who the next game is against.
 import widgets/dialog
+import ./opponent { Level }
+import ./record { Rival }
 import ./session
 
 pub view NewGame(on.close) {
+  var rival = session.current.rival
+
+  fn start() {
+    session.start(@rival)
+    on.close()
+  }
+
   <dialog.Dialog aria-label="A new game" on.close={on.close()}>
-    <form
-      on.submit={
-        session.start()
-        on.close()
+    <form on.submit={start()}>
+      <h2>"Who holds the White Pages?"</h2>
+      for level in Level.all {
+        <Choice
+          rival={:computer(level)}
+          title="The {level.title}"
+          manner={level.manner}
+          chosen={edit @rival}
+        />
       }
-    >
-      <h2>"Riffle two new books"</h2>
+      <Choice
+        rival={:friend}
+        title="A friend"
+        manner="Take turns on this screen."
+        chosen={edit @rival}
+      />
       if session.can_undo and session.position.winner is none {
         <p class="muted">"This ends the game that you're playing."</p>
       }
@@ -19,4 +38,18 @@ pub view NewGame(on.close) {
       </footer>
     </form>
   </dialog.Dialog>
+}
+
+view Choice(rival: Rival, title: Str, manner: Str, edit chosen: Rival) {
+  <label>
+    <input
+      type="radio"
+      name="rival"
+      aria-label={title}
+      checked={@chosen == rival}
+      on.change={@chosen = rival}
+    />
+    <strong>{title}</strong>
+    <small>{manner}</small>
+  </label>
 }

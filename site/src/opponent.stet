@@ -1,4 +1,5 @@
 // Chooses the computer's moves.
+import json { Json }
 import random
 import ./game { Move }
 import ./search { Foresight, Search, pull_pays }
@@ -9,6 +10,8 @@ pub table Level | title: Str   | foresight: Foresight | whim: Int | manner: Str 
   operator      | "Operator"   | 2                    | 20        | "Thinks about your answer."
   supervisor    | "Supervisor" | 4                    | 6         | "Looks four turns ahead."
 }
+
+pub Level is Json
 
 // Returns none if the search has found no move, as when the game is over.
 pub fn choose(search: Search, level: Level, seed: u32) -> Move? {

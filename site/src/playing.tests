@@ -2,11 +2,11 @@
 import json
 import test_tabs { BrowserTab, css, open_tab }
 import ./game { Move }
-import ./record { Record }
+import ./record { Record, Rival }
 
-pub fn open_game(moves: List<Move>) -> BrowserTab {
+pub fn open_game(moves: List<Move>, rival: Rival = :friend) -> BrowserTab {
   tab = open_tab("/")
-  tab.store(:local, "game", json.encode(Record { moves }))
+  tab.store(:local, "game", json.encode(Record { moves, rival }))
   tab.reload()
   tab
 }

@@ -1,10 +1,16 @@
 // A game is kept as its deal and its moves, so every position on the page is one that the rules
 // made.
 import json { Json }
+import ./column { Book }
 import ./deal { deal }
 import ./game { Game, Move }
+import ./opponent { Level }
 
-pub data Record { seed: u32 = 1, moves: List<Move> = [] }
+// Who plays the White Pages.
+pub type Rival = computer(level: Level) | friend
+pub Rival is Json
+
+pub data Record { seed: u32 = 1, rival: Rival = :computer(:trainee), moves: List<Move> = [] }
 pub Record is Json
 
 // A move, and the position that it was made in.
@@ -28,9 +34,13 @@ pub fn Record.followed_by(self, move: Move) -> Record {
   Record { ..self, moves: @replay().turns.map(turn => turn.move) + [move] }
 }
 
-// Takes back the last move, if there is one.
+// This is none if a person plays the book.
+pub fn Record.computer_for(self, book: Book) -> Level? {
+  if book == :white and @rival is :computer(level) { level } else { none }
+}
+
+// Takes back a person's last move, if there is one, along with the computer's answer to it.
 pub fn Record.undone(self) -> Record? {
-  turns = @replay().turns
-  if turns.is_empty() { return none }
-  Record { ..self, moves: @moves[..turns.size - 1] }
+  last = try @replay().turns.find_last_where(turn => @computer_for(turn.before.to_move) is none)
+  Record { ..self, moves: @moves[..last] }
 }

@@ -1,25 +1,51 @@
-// The game that's being played.
+// The game that's being played, and the computer's part in it.
 import storage
 import ./game { Move }
-import ./record { Record }
+import ./opponent
+import ./record { Record, Rival }
+import ./thinking { think }
+
+// The computer waits this long, so that a player sees their own move before its answer.
+const courtesy = 800ms
 
 live saved = storage.slot("game", Record {})
-live current = @saved.value
+pub live current = @saved.value
 
 live replay = @current.replay()
 pub live position = @replay.game
 pub live turns = @replay.turns
-pub live is_players_turn = @position.winner is none
 pub live can_undo = not @turns.is_empty()
 
+// This is the computer's level while it's the computer's turn.
+pub live thinker = if @position.winner is none {
+  @current.computer_for(@position.to_move)
+} else {
+  none
+}
+
+pub live is_players_turn = @position.winner is none and @thinker is none
+
+task answer {
+  restart on @current
+
+  level = @thinker else return
+  await sleep(courtesy)
+  search = await think(@position, level.foresight)
+  if search.game == @position and opponent.choose(search, level, @current.seed) is some(move) {
+    make(move)
+  }
+}
+
+fn make(move: Move) { @saved.set(@current.followed_by(move)) }
+
 pub fn play(move: Move) {
-  if @is_players_turn and @position.allows(move) { @saved.set(@current.followed_by(move)) }
+  if @is_players_turn and @position.allows(move) { make(move) }
 }
 
 pub fn undo() {
   if @current.undone() is some(earlier) { @saved.set(earlier) }
 }
 
-pub fn start() {
-  @saved.set(Record { seed: u32(Random.below(u32.max_value())) })
+pub fn start(rival: Rival) {
+  @saved.set(Record { seed: u32(Random.below(u32.max_value())), rival })
 }

@@ -1,10 +1,10 @@
-import test_tabs { open_tab, wait }
-import ./playing { grips, headline, open_game, opening_grips, pick, tuck }
+import test_tabs { css, open_tab, wait }
+import ./playing { grips, headline, open_game, opening_grips, pick, scores, tuck }
 
 with test_tabs
 
 test "a game outlasts a reload, and can still be taken back" {
-  tab = open_tab("/")
+  tab = open_game([])
   expect tab.is_disabled("Undo")
   tuck(tab, "Florists")
   tab.reload()
@@ -43,4 +43,54 @@ test "a saved game that can't be read gives way to a new one" {
   tab.store(:local, "game", each("not JSON", `{"seed":-1}`, `{"moves":[{"clamp":99}]}`))
   tab.reload()
   expect grips(tab) == opening_grips
+}
+
+test "the computer answers, and its pages can't be moved while it thinks" {
+  tab = open_tab("/")
+  tuck(tab, "Anvils")
+  pick(tab, "Novak")
+  expect headline(tab) == "The Trainee is counting…" and grips(tab) == opening_grips
+  wait(2s)
+  expect headline(tab) == "Your move" and tab.count(css(".history li")) == 2
+  expect tab.texts(css(".history li")).last() == "You tucked Anvils deeper."
+}
+
+test "Undo takes back the computer's answer too, or stops it from coming" {
+  tab = open_tab("/")
+  tuck(tab, "Florists")
+  wait(each(100ms, 810ms, 2s))
+  tab.click("Undo")
+  wait(5s)
+  expect grips(tab) == opening_grips and tab.is_visible("Nobody has moved yet.")
+}
+
+test "two tabs make one answer between them" {
+  (first, second) = (open_tab("/"), open_tab("/"))
+  tuck(first, "Florists")
+  wait(5s)
+  expect first.count(css(".history li")) == 2 and grips(first) == grips(second)
+}
+
+test "the computer shows its count when it pulls" {
+  tab = open_game([:slide(18, :tuck), :clamp(0), :clamp(15)], rival: :computer(:operator))
+  wait(5s)
+  expect tab.texts(css(".news")) == ["The Operator counted 1 to take and 0 to lose, then pulled."]
+  expect scores(tab) == "Yellow 0 of 10, White 1 of 10"
+}
+
+test "the computer turns down an even trade" {
+  tab = open_tab("/")
+  tuck(tab, "Florists")
+  wait(5s)
+  expect tab.has_text(css(".news"), "The Trainee counted 1 to take and 1 to lose, then")
+  expect scores(tab) == "Yellow 0 of 10, White 0 of 10"
+}
+
+test "a new game is against the rival who was chosen" {
+  tab = open_tab("/")
+  tab.click("New game")
+  tab.click("The Supervisor")
+  tab.click("Start")
+  tuck(tab, "Anvils")
+  expect headline(tab) == "The Supervisor is counting…"
 }

@@ -1,10 +1,11 @@
 // The buttons that aren't moves.
 import icons { Icon }
+import ./hand
 import ./session
 
 pub view Toolbar(on.new_game) {
   <div class="toolbar">
-    <button class="ghost small" disabled={not session.can_undo} on.click={session.undo()}>
+    <button class="ghost small" disabled={not session.can_undo} on.click={hand.undo()}>
       <Icon name={icons.undo_2}/>"Undo"
     </button>
     <button class="ghost small" on.click={on.new_game()}>

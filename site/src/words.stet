@@ -1,11 +1,15 @@
 // Puts moves and counts into words.
-import ./column { ClampRow, Row, Slide }
-import ./game { Game, Move, Tally }
+import ./column { Book, ClampRow, Row, Slide }
+import ./game { Game, Move }
 import ./names { heading }
+import ./record { Record, Turn }
 
 pub fn pages(count: Int) -> Text { count.with_noun("page", "pages") }
 
-pub fn balance(tally: Tally) -> Text { "take {tally.takes}, lose {tally.loses}" }
+pub fn player(book: Book, record: Record) -> Text {
+  if record.computer_for(book) is some(level) { return "The {level.title}" }
+  if record.rival == :friend { names.color(book) } else { "You" }
+}
 
 // A move that could be made, as in "Tuck Bakers under Novak".
 pub fn proposal(game: Game, move: Move) -> Text {
@@ -14,6 +18,28 @@ pub fn proposal(game: Game, move: Move) -> Text {
     :slide(row, :withdraw) => "Withdraw {slid_page(game, row, :withdraw)}"
     :clamp(row) => "Clamp {clamped_pages(game, row)}"
     :pull => "Call a pull"
+  }
+}
+
+// A move that was made, as in "You tucked Bakers under Novak."
+pub fn report(turn: Turn, record: Record) -> Text {
+  game = turn.before
+  who = player(game.to_move, record)
+  tally = game.tally(game.to_move)
+  deed = match turn.move {
+    :slide(row, :tuck) => "tucked {slid_page(game, row, :tuck)}"
+    :slide(row, :withdraw) => "withdrew {slid_page(game, row, :withdraw)}"
+    :clamp(row) => "clamped {clamped_pages(game, row)}"
+    :pull => "pulled"
+  }
+
+  // The computer shows its count whenever it could have pulled.
+  if record.computer_for(game.to_move) is not none and game.allows(:pull) {
+    "{who} counted {tally.takes} to take and {tally.loses} to lose, then {deed}."
+  } else if turn.move == :pull {
+    "{who} {deed}, took {pages(tally.takes)} and lost {tally.loses}."
+  } else {
+    "{who} {deed}."
   }
 }
 
