@@ -17,5 +17,9 @@
 body { background: var(--desk); color: var(--chalk) }
 
 /* Whatever belongs to a book takes its colors from one of these. */
-.book-yellow { --paper: #f7d046; --shade: #c29a1f; --cover: #e39b12; --ink: #33270a }
-.book-white { --paper: #e9f0f6; --shade: #9fb3c6; --cover: #5a9be0; --ink: #16304d }
+.book-yellow { --side: -1; --paper: #f7d046; --shade: #c29a1f; --cover: #e39b12; --ink: #33270a }
+.book-white { --side: 1; --paper: #e9f0f6; --shade: #9fb3c6; --cover: #5a9be0; --ink: #16304d }
+
+@media (prefers-reduced-motion: reduce) {
+  * { animation: none !important; transition: none !important }
+}

@@ -13,4 +13,5 @@ svg {
 svg :global(text), svg :global(tspan) { dominant-baseline: central }
 
 .movable { cursor: grab }
-.gauges { pointer-events: none }
+.gauges { pointer-events: none; transition: opacity 0.3s 0.4s }
+.pulling .gauges { opacity: 0; transition: opacity 0.1s 0.65s }

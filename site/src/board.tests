@@ -1,4 +1,5 @@
-import test_tabs { css, open_tab }
+import test_tabs { css, open_tab, wait }
+import ./playing { pick }
 
 with test_tabs
 
@@ -10,4 +11,15 @@ test "every contact shows its grip, and every bundle its strain" {
     == "12/80 27/40 23/120 23/40 27/40 33/40 37/40"
   expect tab.texts(css(".strap.book-white")).join(" ")
     == "25/40 19/40 29/120 25/40 30/80 35/40 19/40"
+}
+
+test "a tucked page is drawn a row down and a notch in, with a tooth for each notch of overlap" {
+  tab = open_tab("/")
+  florists = css("#leaf-5 .paper")
+  expect ["x", "y", "width"].map(name => tab.attribute(florists, name)) == ["-236", "254", "250"]
+  pick(tab, "Florists")
+  wait(1s)
+  expect ["x", "y", "width"].map(name => tab.attribute(florists, name)) == ["-236", "286", "278"]
+  expect ["x", "y"].map(name => tab.attribute(css("#leaf-12 .paper"), name)) == ["-14", "254"]
+  expect tab.count(css(".tooth")) == 15 + 2 and tab.count(css(`.tooth[x="15.5"]`)) == 2
 }

@@ -27,3 +27,18 @@
 
 .movable:hover .paper { stroke: white; stroke-width: 2 }
 .leaf.held .paper { stroke: white; stroke-width: 3; filter: drop-shadow(0 0 7px var(--paper)) }
+.latest .heading { text-decoration: underline }
+
+/* In a pull the books shudder and then fly apart. A page that tears goes with the wrong one. */
+.cover, .curve, .flat { --way: var(--side); transition: translate 0.5s ease-in-out }
+.tearing .flat { --way: calc(-1 * var(--side)) }
+
+:global(.pulling) :is(.cover, .curve, .flat) {
+  translate: calc(var(--way) * 82px);
+  transition: translate 0.3s 0.7s cubic-bezier(0.1, 1.3, 0.6, 1);
+  animation: shudder 0.1s 7;
+}
+
+@keyframes shudder {
+  50% { transform: translate(calc(var(--side) * 4px), 0.5px) }
+}

@@ -24,3 +24,4 @@ button { flex: 1 }
 .forecast .loss { background: var(--tearing); color: white }
 
 .news { min-height: 2.7em; color: var(--faint); font-size: 0.85rem; line-height: 1.35 }
+.heave { margin-bottom: 3.5rem; font-size: 3rem; font-style: italic; text-align: center }

@@ -8,7 +8,7 @@ import ./session
 import ./words
 
 pub view Controls(on.new_game) {
-  game = session.position
+  game = session.pulling else session.position
 
   <section
     id="controls"
@@ -23,7 +23,9 @@ pub view Controls(on.new_game) {
         "Grip a white bundle until its strap turns red. Then pull, if it hasn't slipped away."
       }
     </p>
-    if game.winner is some(winner) {
+    if session.pulling is not none {
+      <h2 class="heave">"Heave!"</h2>
+    } else if game.winner is some(winner) {
       <Ending winner={winner}/>
       <button class="primary" on.click={on.new_game()}>"Play again"</button>
     } else if session.thinker is some(level) {

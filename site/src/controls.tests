@@ -1,4 +1,4 @@
-import test_tabs { css }
+import test_tabs { css, wait }
 import ./playing { forecast, grips, headline, open_game, opening_grips, pick, scores, tuck }
 
 with test_tabs
@@ -56,6 +56,7 @@ test "a pull moves the marked pages to the other book, and scores them" {
   tuck(tab, "Wong")
   expect tab.texts(css(".strap.tearing")) == ["91/80", "57/40"]
   tab.click("Call a pull")
+  wait(2s)
   expect scores(tab) == "Yellow 1 of 10, White 2 of 10"
   expect (tab.count(css(".book-yellow .won")), tab.count(css(".book-white .won"))) == (1, 2)
   yellow = tab.texts(css(".leaf.book-yellow"))
@@ -75,4 +76,23 @@ test "the glue weakens when the scoreboard says that it will" {
   tuck(tab, "Quinn")
   expect tab.texts(css(".glue")) == ["Glue bears 35 a page and weakens in 10 turns"]
   expect tab.texts(css(".strap")).last() == "19/35"
+}
+
+test "nothing can be moved during a pull, and Undo calls it off" {
+  tab = open_game([:clamp(16)])
+  tab.click("Call a pull")
+  pick(tab, "Anvils")
+  expect headline(tab) == "Heave!"
+  tab.click("Undo")
+  expect headline(tab) == "White to move"
+  wait(2s)
+  expect scores(tab) == "Yellow 0 of 10, White 0 of 10"
+}
+
+test "a pull counts even if the page is reloaded in the middle of it" {
+  tab = open_game([:clamp(16)])
+  tab.click("Call a pull")
+  tab.reload()
+  expect scores(tab) == "Yellow 1 of 10, White 2 of 10"
+  expect tab.texts(css(".news")) == ["White pulled, took 2 pages and lost 1."]
 }

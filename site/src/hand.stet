@@ -14,7 +14,7 @@ pub live can_confirm = @trial is some(move) and session.position.allows(move)
 // A pull needs no preview, since the bundles that it would tear are marked already.
 pub live shown = match @trial {
   some(move) if @can_confirm and move != :pull => session.position.after(move)
-  else => session.position
+  else => session.pulling else session.position
 }
 
 pub live held_leaf: Int? = match @trial {

@@ -35,11 +35,12 @@ pub fn contact_x(column: Column, row: Row) -> F64 {
 
 pub data Pose { side: F64, y: F64, reach: F64, root_y: F64 }
 
-// Each page's pose, in the order of their ids.
-pub fn poses(column: Column) -> List<Pose> {
-  rows = List.filled_by(leaf_count, row => row).sorted_by(row => column.leaves[row].id)
-  rows.map(row => pose_at(column, row))
+pub fn rows_by_id(column: Column) -> List<Row> {
+  List.filled_by(leaf_count, row => Row(row)).sorted_by(row => column.leaves[row].id)
 }
+
+// Each page's pose, in the order of their ids.
+pub fn poses(column: Column) -> List<Pose> { rows_by_id(column).map(row => pose_at(column, row)) }
 
 fn pose_at(column: Column, row: Row) -> Pose {
   leaf = column.leaves[row]
@@ -47,6 +48,15 @@ fn pose_at(column: Column, row: Row) -> Pose {
   below = column.leaves[row + 1..].count(other => other.book == leaf.book)
   root_y = middle + F64(above - below) * root_height / 2.0
   Pose { side: side_of(leaf.book), y: row_y(row), reach: reach(leaf.depth), root_y }
+}
+
+pub fn Pose.toward(self, target: Pose, share: F64) -> Pose {
+  Pose {
+    side: @side + (target.side - @side) * share,
+    y: @y + (target.y - @y) * share,
+    reach: @reach + (target.reach - @reach) * share,
+    root_y: @root_y + (target.root_y - @root_y) * share,
+  }
 }
 
 // The flat part of a page.

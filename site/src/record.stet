@@ -16,6 +16,11 @@ pub Record is Json
 // A move, and the position that it was made in.
 pub data Turn { before: Game, move: Move } where before.allows(move)
 
+// The id of the page that was tucked or withdrawn.
+pub fn Turn.slid_leaf(self) -> Int? {
+  if @move is :slide(row, _) { @before.column.leaves[row].id } else { none }
+}
+
 pub data Replay { turns: List<Turn>, game: Game }
 
 // A replay stops at the first move that isn't allowed.

@@ -7,6 +7,7 @@ import ./thinking { think }
 
 // The computer waits this long, so that a player sees their own move before its answer.
 const courtesy = 800ms
+const pull_time = 1600ms
 
 live saved = storage.slot("game", Record {})
 pub live current = @saved.value
@@ -16,17 +17,21 @@ pub live position = @replay.game
 pub live turns = @replay.turns
 pub live can_undo = not @turns.is_empty()
 
-// This is the computer's level while it's the computer's turn.
-pub live thinker = if @position.winner is none {
-  @current.computer_for(@position.to_move)
-} else {
-  none
+// While a pull plays out on the screen, this is the position that it was called in.
+pub live pulling = match @turns.last() {
+  some(turn) if heave.running and turn.move == :pull => some(turn.before)
+  else => none
 }
 
-pub live is_players_turn = @position.winner is none and @thinker is none
+live is_open = @position.winner is none and @pulling is none
+
+// This is the computer's level while it's the computer's turn.
+pub live thinker = if @is_open { @current.computer_for(@position.to_move) } else { none }
+
+pub live is_players_turn = @is_open and @thinker is none
 
 task answer {
-  restart on @current
+  restart on @current, @thinker
 
   level = @thinker else return
   await sleep(courtesy)
@@ -36,7 +41,16 @@ task answer {
   }
 }
 
-fn make(move: Move) { @saved.set(@current.followed_by(move)) }
+action heave() {
+  restart if running
+
+  await sleep(pull_time)
+}
+
+fn make(move: Move) {
+  @saved.set(@current.followed_by(move))
+  if move == :pull { heave() }
+}
 
 pub fn play(move: Move) {
   if @is_players_turn and @position.allows(move) { make(move) }
