@@ -6,6 +6,7 @@ svg {
   margin-inline: auto;
   overflow: visible;
   text-anchor: middle;
+  touch-action: pan-y pinch-zoom;
   user-select: none;
   -webkit-user-select: none;
 }

@@ -2,6 +2,7 @@
 import ./books { Cover, Shading, Sheet }
 import ./clamp { Clamp, Pressure }
 import ./column { Book }
+import ./drag
 import ./game { Game }
 import ./gauges { Strap, Teeth }
 import ./grip
@@ -21,6 +22,11 @@ pub view Board(game: Game) {
     preserveAspectRatio="xMidYMid slice"
     role="group"
     aria-label="The two books"
+    on.pointermove={drag.follow(event)}
+    on.pointerup={drag.finish(event)}
+    on.pointerleave={drag.let_go()}
+    on.pointercancel={drag.abandon()}
+    on.touchmove={if drag.holds_clamp { event.prevent_default() }}
   >
     for book in Book.all {
       <Shading book={book}/>
@@ -34,7 +40,9 @@ pub view Board(game: Game) {
         row={game.column.clamps.of(book)}
         class.movable={is_movable(book)}
         class.held={is_movable(book) and hand.trial is some(:clamp(_))}
-        on.click={if is_movable(book) { hand.try_clamp(0) }}
+        on.pointerdown={
+          if is_movable(book) { drag.begin(:clamp(game.column.clamps.of(book)), event) }
+        }
       />
     }
     <g class="gauges">
@@ -55,7 +63,7 @@ view Sheets(game: Game) {
       class.movable={is_movable(leaf.book)}
       class.held={hand.held_leaf == leaf.id}
       class.latest={session.turns.last()?.slid_leaf() == leaf.id}
-      on.click={hand.try_leaf(leaf.id)}
+      on.pointerdown={if is_movable(leaf.book) { drag.begin(:leaf(leaf.id), event) }}
     />
   }
 }

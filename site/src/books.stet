@@ -43,6 +43,14 @@ pub view Sheet(leaf: Leaf, pose: Pose, is_tearing: Bool, ...g) {
   >
     <path class="curve" d={pose.curve(side)}/>
     <g class="flat">
+      // This fills the gaps beside the page, to make a larger target for a finger.
+      <rect
+        fill="transparent"
+        x={side * 160.0 - 80.0}
+        y={pose.y - layout.row_height / 2.0}
+        width="160"
+        height={layout.row_height}
+      />
       <rect class="paper" x={pose.left()} y={top} width={pose.width()} height={leaf_thickness}/>
       <path
         class="print"

@@ -1,0 +1,74 @@
+import test_tabs { BrowserTab, css }
+import ./playing { grips, headline, open_game, opening_grips }
+
+with test_tabs
+
+// Moves the pointer to a row, at this distance from the middle of the drawing.
+fn point(tab: BrowserTab, x: F64, row: Int) { tab.point_at(css("#board"), x, layout.row_y(row)) }
+
+fn grab(tab: BrowserTab, x: F64, row: Int) {
+  point(tab, x, row)
+  tab.pointer_down()
+}
+
+fn drop(tab: BrowserTab, x: F64, row: Int) {
+  point(tab, x, row)
+  tab.pointer_up()
+}
+
+test "dragging a page inward or downward tucks it" {
+  tab = open_game([])
+  grab(tab, -130.0, 7)
+  (x, row) = each((-90.0, 7), (-130.0, 8))
+  drop(tab, x, row)
+  expect tab.texts(css(".history li")) == ["Yellow tucked Florists under Patel."]
+}
+
+test "dragging a white page to the right withdraws it" {
+  tab = open_game([:clamp(0), :slide(10, :tuck), :clamp(1)])
+  grab(tab, 130.0, 11)
+  drop(tab, 170.0, 11)
+  expect tab.texts(css(".news")) == ["White withdrew Rossi over Glaziers."]
+}
+
+test "a drag that comes back, or goes a way that the page can't, makes no move" {
+  tab = open_game([])
+  grab(tab, -130.0, 7)
+  point(tab, -90.0, 7)
+  expect headline(tab) == "Tuck Florists under Patel"
+  drop(tab, each(-130.0, -190.0), 7)
+  expect headline(tab) == "Yellow to move" and grips(tab) == opening_grips
+}
+
+test "a clamp follows a drag as far as the end of the column" {
+  tab = open_game([])
+  grab(tab, -79.0, 6)
+  point(tab, -79.0, 8)
+  expect headline(tab) == "Clamp from Patel to Glaziers"
+  drop(tab, -79.0, 19)
+  expect tab.texts(css(".news")) == ["Yellow clamped from Inns to Wong."]
+}
+
+test "a drag that strays off the board waits to be confirmed" {
+  tab = open_game([])
+  grab(tab, -130.0, 7)
+  point(tab, -90.0, 7)
+  tab.point_at(css("h1"), 5.0, 5.0)
+  tab.pointer_up()
+  point(tab, -130.0, 7)
+  expect headline(tab) == "Tuck Florists under Patel"
+}
+
+test "on a phone, a finger drags a clamp up and a page sideways" {
+  tab = open_game([])
+  tab.resize(390, 700)
+  board = css("#board")
+  tab.finger_down(board, -79.0, layout.seam_y(8))
+  tab.finger_move(board, -79.0, layout.seam_y(5))
+  tab.finger_up()
+  tab.finger_down(board, 130.0, layout.row_y(2))
+  tab.finger_move(board, 70.0, layout.row_y(2))
+  tab.finger_up()
+  expect tab.texts(css(".history li"))
+    == ["White tucked Novak under Cobblers.", "Yellow clamped from Cobblers to Engines."]
+}
