@@ -4,6 +4,7 @@ import ./hand
 import ./history { History }
 import ./new_game { NewGame }
 import ./scoreboard { Scoreboard }
+import ./sums { Sums }
 import ./toolbar { Toolbar }
 
 view Page() {
@@ -20,7 +21,10 @@ view Page() {
       <Board game={hand.shown}/>
     </div>
     <div class="turn"><Controls on.new_game={@is_starting = true}/></div>
-    <div class="notes"><History/></div>
+    <div class="notes">
+      <Sums/>
+      <History/>
+    </div>
     if @is_starting { <NewGame on.close={@is_starting = false}/> }
   </main>
 }

@@ -10,6 +10,7 @@ import ./hand
 import ./layout { half_width }
 import ./motion
 import ./session
+import ./sums
 
 fn is_movable(book: Book) -> Bool { session.is_players_turn and book == session.position.to_move }
 
@@ -47,7 +48,9 @@ pub view Board(game: Game) {
     }
     <g class="gauges">
       for contact in grip.contacts(game.column) { <Teeth column={game.column} contact={contact}/> }
-      for bundle in game.bundles() { <Strap bundle={bundle}/> }
+      for bundle in game.bundles() {
+        <Strap bundle={bundle} is_explained={bundle == sums.explained}/>
+      }
     </g>
   </svg>
 }
@@ -64,6 +67,8 @@ view Sheets(game: Game) {
       class.held={hand.held_leaf == leaf.id}
       class.latest={session.turns.last()?.slid_leaf() == leaf.id}
       on.pointerdown={if is_movable(leaf.book) { drag.begin(:leaf(leaf.id), event) }}
+      on.pointerenter={sums.point_at(leaf.id)}
+      on.pointerleave={if not event.touch { sums.point_at(none) }}
     />
   }
 }

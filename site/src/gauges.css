@@ -14,3 +14,4 @@ text { font-size: 12px; font-variant-numeric: tabular-nums }
 .tearing .band { fill: var(--tearing); stroke: var(--tearing-text) }
 .tearing .strain { stroke: white }
 .strap.tearing text { fill: white }
+.explained .band { stroke: white; stroke-width: 2 }

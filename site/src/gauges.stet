@@ -27,7 +27,7 @@ pub view Teeth(column: Column, contact: Contact) {
 }
 
 // A strap goes round each bundle, and fills as the grip on it nears what it can bear.
-pub view Strap(bundle: Bundle) {
+pub view Strap(bundle: Bundle, is_explained: Bool) {
   x = layout.side_of(bundle.book) * strap_x - strap_width / 2.0
   y = layout.row_y(bundle.top) - leaf_thickness / 2.0 - 3.0
   height = F64(bundle.size() - 1) * layout.row_height + leaf_thickness + 6.0
@@ -37,6 +37,7 @@ pub view Strap(bundle: Bundle) {
     class="strap book-{bundle.book.name}"
     class.tearing={bundle.tears()}
     class.tight={strain >= 0.75}
+    class.explained={is_explained}
     transform="translate({x} {y})"
   >
     <rect class="band" width={strap_width} height={height} rx="4"/>

@@ -1,0 +1,30 @@
+import test_tabs { css }
+import ./playing { open_game, pick }
+
+with test_tabs
+
+test "the sums start with the tightest bundle, and follow the pointer" {
+  tab = open_game([])
+  expect tab.texts(css(".sums h2")) == ["The grip on Joiners"]
+  tab.hover(css(".heading", text: "Quinn"))
+  expect tab.texts(css(".sums h2")) == ["The grip on Patel to Rossi"]
+  expect tab.texts(css(".sums dt")) == ["Under Florists", "On Glaziers"]
+  expect tab.texts(css(".sums dd")) == ["1 notch × (8 pages + 10) = 18", "1 notch × 11 pages = 11"]
+  expect tab.is_visible("That's 29, and its binding bears 3 × 40, so it holds.")
+  expect tab.texts(css(".strap.explained")) == ["29/120"]
+}
+
+test "the sums are for the move that's being tried" {
+  tab = open_game([:slide(0, :tuck), :clamp(8)])
+  pick(tab, "Florists")
+  expect tab.texts(css(".sums dd"))
+    == ["2 notches × (8 pages + 10) = 36", "2 notches × (9 pages + 20) = 58"]
+  expect tab.is_visible("That's 94, and its binding bears 1 × 40, so it would tear.")
+}
+
+test "a bundle at either end of the column has one contact" {
+  tab = open_game([])
+  (page, contact) = each(("Anvils", "On Novak"), ("Wong", "Under Joiners"))
+  tab.hover(css(".heading", text: page))
+  expect tab.texts(css(".sums dt")) == [contact]
+}
