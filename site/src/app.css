@@ -29,7 +29,14 @@ header p { margin: 0.2rem 0 0; color: var(--faint); font-size: 0.8rem }
 }
 
 .turn { grid-area: turn; padding-inline: 1.25rem }
-.notes { grid-area: notes; padding: 0.75rem 1.25rem; font-size: 0.85rem }
+
+.notes {
+  grid-area: notes;
+  display: flex;
+  flex-direction: column;
+  padding: 0.75rem 1.25rem;
+  font-size: 0.85rem;
+}
 
 @media (max-width: 860px) {
   main {

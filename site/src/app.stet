@@ -1,10 +1,9 @@
 import ./board { Board }
 import ./controls { Controls }
 import ./hand
-import ./history { History }
 import ./new_game { NewGame }
+import ./notes { Notes }
 import ./scoreboard { Scoreboard }
-import ./sums { Sums }
 import ./toolbar { Toolbar }
 
 view Page() {
@@ -21,10 +20,7 @@ view Page() {
       <Board game={hand.shown}/>
     </div>
     <div class="turn"><Controls on.new_game={@is_starting = true}/></div>
-    <div class="notes">
-      <Sums/>
-      <History/>
-    </div>
+    <div class="notes"><Notes/></div>
     if @is_starting { <NewGame on.close={@is_starting = false}/> }
   </main>
 }

@@ -51,6 +51,8 @@ pub fn Game.turns_until_glue_dries(self) -> Int? {
 
 pub fn Game.bundles(self) -> List<Bundle> { grip.bundles(@column, @glue()) }
 
+pub fn Game.lead(self, book: Book) -> Int { @gained.of(book) - @gained.of(book.rival()) }
+
 pub fn Game.tally(self, book: Book) -> Tally {
   Tally {
     takes: grip.loss(@column, @glue(), book.rival()),

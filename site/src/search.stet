@@ -102,8 +102,8 @@ fn estimate(game: Game) -> Int {
     if bundle.tears() { profit += sign * bundle.size() } else { pressure += sign * strain(bundle) }
   }
 
-  lead = game.gained.of(me) - game.gained.of(me.rival())
-  lead * page_value + profit * (if profit > 0 { ready_value } else { threat_value }) + pressure
+  pull_value = profit * (if profit > 0 { ready_value } else { threat_value })
+  game.lead(me) * page_value + pull_value + pressure
 }
 
 // Squaring makes one bundle that's close to tearing count for more than several that are loosely
