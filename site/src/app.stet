@@ -1,6 +1,7 @@
 import ./board { Board }
 import ./controls { Controls }
 import ./hand
+import ./keys
 import ./new_game { NewGame }
 import ./notes { Notes }
 import ./scoreboard { Scoreboard }
@@ -9,7 +10,7 @@ import ./toolbar { Toolbar }
 view Page() {
   var is_starting = false
 
-  <main class="dark">
+  <main class="dark" on.keydown={keys.press(event)}>
     <header>
       <h1>"Leaves That Will Not Part"</h1>
       <p>"A tug-of-war for two phone books. Steal ten pages to win."</p>

@@ -74,7 +74,8 @@ view Trying(move: Move) {
   match move {
     :slide(row, slide) => <SlideChoice row={row} chosen={slide}/>
     :clamp(row) => <ClampChoice row={row}/>
-    :pull => <p class="prompt">"Every red bundle changes books."</p>
+    :pull if hand.can_confirm => <p class="prompt">"Every red bundle changes books."</p>
+    :pull => <p class="prompt">"You can pull once a rival bundle is red."</p>
   }
   <Forecast
     when={if move == :pull { "This pull" } else { "A pull after this" }}

@@ -1,0 +1,48 @@
+// Plays the game from the keyboard.
+import widgets/shortcuts
+import ./drag
+import ./hand
+import ./session
+
+pub table Command | label: Str                                | keys: shortcuts.Keys {
+  up              | "Pick the page above, or raise the clamp" | "up"
+  down            | "Pick the page below, or lower the clamp" | "down"
+  tuck            | "Tuck the page"                           | "t"
+  withdraw        | "Withdraw the page"                       | "w"
+  clamp           | "Pick the clamp"                          | "c"
+  pull            | "Get ready to pull"                       | "p"
+  cancel          | "Put it back"                             | "escape"
+  undo            | "Undo"                                    | "u"
+}
+
+pub const commands = Command.all.map(id => shortcuts.Command { id, label: id.label, keys: id.keys })
+
+var listener = shortcuts.Listener()
+
+pub fn press(event: KeyEvent) {
+  command = @listener.press(event, commands) else return
+  drag.abandon()
+  match command {
+    :up => step(-1)
+    :down => step(1)
+    :tuck => hand.try_slide(:tuck)
+    :withdraw => hand.try_slide(:withdraw)
+    :clamp => hand.try_clamp(0)
+    :pull => hand.try_move(:pull)
+    :cancel => hand.cancel()
+    :undo => hand.undo()
+  }
+
+  // Enter then makes the move.
+  if hand.can_confirm { Window.focus("confirm") }
+}
+
+fn step(rows: Int) {
+  if hand.trial is some(:clamp(_)) { return hand.try_clamp(rows) }
+
+  game = session.position
+  own = game.column.leaves.filter(leaf => leaf.book == game.to_move)
+  start = if rows > 0 { -1 } else { own.size }
+  held = own.find_where(leaf => hand.held_leaf == leaf.id).map(at => Int(at)) else start
+  if own.get(held + rows) is some(next) { hand.try_leaf(next.id) }
+}

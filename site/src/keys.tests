@@ -1,0 +1,44 @@
+import test_tabs { css, wait }
+import ./playing { grips, headline, open_game, opening_grips, scores }
+
+with test_tabs
+
+test "every kind of move can be made by the keys" {
+  tab = open_game([])
+  for key in "down down enter up up enter down down w enter c down enter".split(' ') {
+    tab.press(key)
+  }
+
+  expect tab.texts(css(".history li")).reversed() == [
+    "Yellow tucked Bakers under Novak.",
+    "White tucked Vogel under Joiners.",
+    "Yellow withdrew Bakers over Novak.",
+    "White clamped from Novak to Dentists.",
+  ]
+}
+
+test "a pull by the keys waits for Enter" {
+  tab = open_game([:clamp(16)])
+  tab.press("p")
+  expect headline(tab) == "Call a pull"
+  tab.press("enter")
+  wait(2s)
+  expect scores(tab) == "Yellow 1 of 10, White 2 of 10"
+}
+
+test "the arrows stop at the end of the book" {
+  tab = open_game([])
+  for key in ["down", "up", "up"] { tab.press(key) }
+  expect headline(tab) == "Tuck Anvils deeper"
+}
+
+test "Escape calls off a drag" {
+  tab = open_game([])
+  tab.point_at(css("#board"), -130.0, 264.0)
+  tab.pointer_down()
+  tab.point_at(css("#board"), -90.0, 264.0)
+  tab.press("escape")
+  tab.point_at(css("#board"), -80.0, 264.0)
+  tab.pointer_up()
+  expect headline(tab) == "Yellow to move" and grips(tab) == opening_grips
+}
