@@ -15,6 +15,7 @@
 }
 
 body { background: var(--desk); color: var(--chalk) }
+text, tspan { text-anchor: middle; dominant-baseline: central }
 
 /* Whatever belongs to a book takes its colors from one of these. */
 .book-yellow { --side: -1; --paper: #f7d046; --shade: #c29a1f; --cover: #e39b12; --ink: #33270a }

@@ -1,6 +1,7 @@
 import ./board { Board }
 import ./controls { Controls }
 import ./hand
+import ./help { Help }
 import ./keys
 import ./new_game { NewGame }
 import ./notes { Notes }
@@ -9,12 +10,13 @@ import ./toolbar { Toolbar }
 
 view Page() {
   var is_starting = false
+  var shows_help = false
 
   <main class="dark" on.keydown={keys.press(event)}>
     <header>
       <h1>"Leaves That Will Not Part"</h1>
       <p>"A tug-of-war for two phone books. Steal ten pages to win."</p>
-      <Toolbar on.new_game={@is_starting = true}/>
+      <Toolbar on.new_game={@is_starting = true} on.help={@shows_help = true}/>
     </header>
     <div class="desk">
       <Scoreboard game={hand.shown}/>
@@ -22,6 +24,7 @@ view Page() {
     </div>
     <div class="turn"><Controls on.new_game={@is_starting = true}/></div>
     <div class="notes"><Notes/></div>
+    if @shows_help { <Help on.close={@shows_help = false}/> }
     if @is_starting { <NewGame on.close={@is_starting = false}/> }
   </main>
 }

@@ -5,13 +5,10 @@ svg {
   height: var(--board-height);
   margin-inline: auto;
   overflow: visible;
-  text-anchor: middle;
   touch-action: pan-y pinch-zoom;
   user-select: none;
   -webkit-user-select: none;
 }
-
-svg :global(text), svg :global(tspan) { dominant-baseline: central }
 
 .movable { cursor: grab }
 .gauges { pointer-events: none; transition: opacity 0.3s 0.4s }

@@ -37,6 +37,7 @@ pub view Board(game: Game) {
     for book in Book.all {
       <Cover book={book} page_count={game.column.leaves.count(leaf => leaf.book == book)}/>
       <Clamp
+        id="clamp-{book.name}"
         book={book}
         row={game.column.clamps.of(book)}
         class.movable={is_movable(book)}
@@ -60,6 +61,7 @@ view Sheets(game: Game) {
   for row in layout.rows_by_id(game.column) key game.column.leaves[row].id {
     leaf = game.column.leaves[row]
     <Sheet
+      id="leaf-{leaf.id}"
       leaf={leaf}
       pose={motion.poses[leaf.id]}
       is_tearing={grip.is_torn(game.column, game.glue(), row)}

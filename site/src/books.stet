@@ -34,13 +34,7 @@ pub view Sheet(leaf: Leaf, pose: Pose, is_tearing: Bool, ...g) {
   side = layout.side_of(leaf.book)
   top = pose.y - leaf_thickness / 2.0
 
-  <g
-    class="leaf book-{leaf.book.name}"
-    class.tearing={is_tearing}
-    id="leaf-{leaf.id}"
-    role="presentation"
-    ...
-  >
+  <g class="leaf book-{leaf.book.name}" class.tearing={is_tearing} role="presentation" ...>
     <path class="curve" d={pose.curve(side)}/>
     <g class="flat">
       // This fills the gaps beside the page, to make a larger target for a finger.

@@ -13,7 +13,6 @@ pub view Clamp(book: Book, row: ClampRow, ...g) {
 
   <g
     class="clamp book-{book.name}"
-    id="clamp-{book.name}"
     role="presentation"
     style.translate="0 {layout.seam_y(row)}px"
     ...

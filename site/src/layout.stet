@@ -42,7 +42,7 @@ pub fn rows_by_id(column: Column) -> List<Row> {
 // Each page's pose, in the order of their ids.
 pub fn poses(column: Column) -> List<Pose> { rows_by_id(column).map(row => pose_at(column, row)) }
 
-fn pose_at(column: Column, row: Row) -> Pose {
+pub fn pose_at(column: Column, row: Row) -> Pose {
   leaf = column.leaves[row]
   above = column.leaves[..row].count(other => other.book == leaf.book)
   below = column.leaves[row + 1..].count(other => other.book == leaf.book)

@@ -3,8 +3,9 @@ import icons { Icon }
 import ./hand
 import ./session
 
-pub view Toolbar(on.new_game) {
+pub view Toolbar(on.new_game, on.help) {
   <div class="toolbar">
+    <button class="ghost small" on.click={on.help()}><Icon name={icons.book_open}/>"Rules"</button>
     <button class="ghost small" disabled={not session.can_undo} on.click={hand.undo()}>
       <Icon name={icons.undo_2}/>"Undo"
     </button>
