@@ -1,5 +1,6 @@
 import ./board { Board }
 import ./controls { Controls }
+import ./finale { Finale }
 import ./hand
 import ./help { Help }
 import ./keys
@@ -21,6 +22,7 @@ view Page() {
     <div class="desk">
       <Scoreboard game={hand.shown}/>
       <Board game={hand.shown}/>
+      if hand.shown.winner is some(winner) { <Finale winner={winner}/> }
     </div>
     <div class="turn"><Controls on.new_game={@is_starting = true}/></div>
     <div class="notes"><Notes/></div>

@@ -1,6 +1,6 @@
 import test_tabs { css, open_tab, wait }
 import ./deal
-import ./playing { headline, open_game, scores }
+import ./playing { forecast, headline, open_game, scores }
 
 with test_tabs
 
@@ -29,10 +29,11 @@ test "following the advice beats the trainee" {
   tab.set_frame_rate(2)
   tab.click("Directory assistance")
   wait(1s)
-  var promise = ""
+  var promise = "", warning = ""
   while not tab.is_visible("Play again") {
     promise = tab.texts(css(".outcome"))[0]
     tab.click(css(best_tip))
+    warning = forecast(tab)
     tab.click("Make this move")
     wait(5s)
     expect tab.count(css(".leaf")) == 20
@@ -40,6 +41,7 @@ test "following the advice beats the trainee" {
   }
 
   expect promise == "wins" and headline(tab) == "The Yellow Pages win"
+  expect warning.ends_with(", and Yellow would win") and tab.count(css(".stamp.book-yellow")) == 1
   expect tab.count(css(".book-yellow .won")) == 10 and tab.count(css(".movable")) == 0
   tab.click("Play again")
   tab.click("Start")

@@ -1,9 +1,10 @@
 // Says whose turn it is, and offers that player's moves.
 import icons { Icon }
 import ./column { Book, ClampRow, Row, Slide }
-import ./game { Move, Tally }
+import ./game { Game, Move }
 import ./hand
 import ./names
+import ./search
 import ./session
 import ./words
 
@@ -30,7 +31,7 @@ pub view Controls(on.new_game) {
       <button class="primary" on.click={on.new_game()}>"Play again"</button>
     } else if session.thinker is some(level) {
       <h2>"The {level.title} is counting…"</h2>
-      <Forecast when="For you, a pull now" tally={game.tally(:yellow)}/>
+      <Forecast when="For you, a pull now" game={game} book={:yellow}/>
       <button disabled>"Please hold"</button>
     } else if hand.trial is some(move) {
       <Trying move={move}/>
@@ -42,7 +43,6 @@ pub view Controls(on.new_game) {
 
 view Choosing() {
   game = session.position
-  tally = game.tally(game.to_move)
 
   <hgroup>
     <h2>
@@ -54,13 +54,13 @@ view Choosing() {
     </h2>
     <p class="prompt">"Pick a {game.to_move.name} page to tuck or withdraw."</p>
   </hgroup>
-  <Forecast when="A pull now" tally={tally}/>
+  <Forecast when="A pull now" game={game} book={game.to_move}/>
   <div class="buttons">
     <button on.click={hand.try_clamp(0)}>"Move clamp"</button>
 
     // The second half of a double click on the last move mustn't call the next player's pull.
     <button
-      class.primary={tally.takes > tally.loses}
+      class.primary={search.pull_pays(game)}
       disabled={not game.allows(:pull)}
       on.click={if event.click_count < 2 { session.play(:pull) }}
     >
@@ -79,7 +79,8 @@ view Trying(move: Move) {
   }
   <Forecast
     when={if move == :pull { "This pull" } else { "A pull after this" }}
-    tally={hand.shown.tally(session.position.to_move)}
+    game={hand.shown}
+    book={session.position.to_move}
   />
   <div class="buttons">
     <button on.click={hand.cancel()}>"Cancel"</button>
@@ -118,12 +119,18 @@ view ClampChoice(row: ClampRow) {
   </div>
 }
 
-view Forecast(when: Str, tally: Tally) {
+// What a pull by the book that's to move would do, as this book sees it.
+view Forecast(when: Str, game: Game, book: Book) {
+  tally = game.tally(book)
+
   <p class="forecast">
     "{when} would "
     <strong class.gain={tally.takes > 0}>"take {tally.takes}"</strong>
     " and "
     <strong class.loss={tally.loses > 0}>"lose {tally.loses}"</strong>
+    if game.allows(:pull) and game.after(:pull).winner is some(winner) {
+      <b>", and {names.color(winner)} would win"</b>
+    }
   </p>
 }
 

@@ -17,7 +17,12 @@ pub view Scoreboard(game: Game) {
 
 view Score(book: Book, gained: Int) {
   <div class="score book-{book.name}">
-    <p>"{names.color(book)} " <strong>"{gained}"</strong> <small>" of {pages_to_win}"</small></p>
+    <p>
+      "{names.color(book)} "
+      <strong>"{gained}"</strong> <small>
+        if gained > pages_to_win { " pages" } else { " of {pages_to_win}" }
+      </small>
+    </p>
     <div class="slots" aria-hidden="true">
       for slot in 0..pages_to_win { <span class.won={slot < gained}></span> }
     </div>
