@@ -1,4 +1,8 @@
 main {
+  --popover: #1b2f38;
+  --secondary: var(--rule);
+  --muted: var(--rule);
+  --muted-foreground: var(--faint);
   --panel-width: 24.5rem;
   --board-height: max(30rem, min(100dvh - 5.75rem, (100vw - var(--panel-width)) * 1.3));
   display: grid;
@@ -40,11 +44,13 @@ header p { margin: 0.2rem 0 0; color: var(--faint); font-size: 0.8rem }
 
 @media (max-width: 860px) {
   main {
-    --board-height: min(143vw, 44rem);
+    --board-height: min(143vw, max(26rem, 100svh - 18rem));
     grid-template: "header" "desk" "turn" "notes" 1fr / minmax(0, 1fr);
   }
 
-  h1 { font-size: 1.4rem }
-  .desk { position: static; min-height: 0 }
-  .turn { padding: 0 }
+  header { padding: 0.5rem 1rem }
+  header p { display: none }
+  h1 { font-size: 1.3rem }
+  .desk { position: relative; min-height: 0 }
+  .turn { position: sticky; bottom: 0; padding: 0 }
 }

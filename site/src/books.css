@@ -23,6 +23,11 @@
   opacity: 0.22;
 }
 
+/* A stolen page is taped in, in the color of the book that it came from. */
+.tape { opacity: 0.85; transform-box: fill-box; transform-origin: center; rotate: 8deg }
+.book-yellow .tape { fill: #5a9be0 }
+.book-white .tape { fill: #e39b12 }
+
 .rip { fill: none; stroke: var(--tearing); stroke-width: 3; stroke-linejoin: round }
 
 .movable:hover .paper { stroke: white; stroke-width: 2 }

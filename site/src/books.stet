@@ -30,6 +30,8 @@ pub view Cover(book: Book, page_count: Int) {
   </g>
 }
 
+fn is_stolen(leaf: Leaf) -> Bool { (leaf.id < column.leaves_per_book) != (leaf.book == :yellow) }
+
 pub view Sheet(leaf: Leaf, pose: Pose, is_tearing: Bool, ...g) {
   side = layout.side_of(leaf.book)
   top = pose.y - leaf_thickness / 2.0
@@ -51,6 +53,15 @@ pub view Sheet(leaf: Leaf, pose: Pose, is_tearing: Bool, ...g) {
         d="M{pose.side * 70.0} {pose.y - 3.0} H{pose.side * (6.0 - pose.reach)} m0 6 H{pose.side * 70.0}"
       />
       <text class="heading" x={pose.side * 126.0} y={pose.y}>{names.heading(leaf)}</text>
+      if is_stolen(leaf) {
+        <rect
+          class="tape"
+          x={side * (layout.shoulder + 2.0) - 6.0}
+          y={top - 4.0}
+          width="12"
+          height={leaf_thickness + 8.0}
+        />
+      }
       if is_tearing {
         <path class="rip" d="M{side * layout.shoulder} {top - 2.0} l3 4 -6 4 6 4 -6 4 6 4 -3 4"/>
       }

@@ -61,7 +61,7 @@ test "a pull moves the marked pages to the other book, and scores them" {
   expect (tab.count(css(".book-yellow .won")), tab.count(css(".book-white .won"))) == (1, 2)
   yellow = tab.texts(css(".leaf.book-yellow"))
   expect yellow.size == 9 and yellow.has("Wong") and not yellow.has("Inns")
-  expect tab.count(css(".leaf")) == 20
+  expect tab.count(css(".leaf")) == 20 and tab.count(css(".tape")) == 3
 }
 
 test "the glue weakens when the scoreboard says that it will" {

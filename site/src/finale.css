@@ -1,6 +1,5 @@
 .finale { position: absolute; inset: 0; display: grid; place-items: center; pointer-events: none }
 
-/* The stamp fades after a while, to uncover the last position. */
 .stamp {
   display: grid;
   padding: 1rem 2rem 1.2rem;
@@ -11,9 +10,13 @@
   color: var(--ink);
   text-align: center;
   rotate: -7deg;
-  opacity: 0;
-  animation: stamp 7s ease-in;
+  pointer-events: auto;
+  transition: opacity 0.3s;
+  animation: stamp 0.3s ease-in;
 }
+
+/* This uncovers the last position. */
+.stamp:hover { opacity: 0.08 }
 
 strong { font: italic 700 clamp(2.5rem, 6vw, 4.5rem)/1.2 var(--font-heading) }
 small { color: inherit; font-weight: 700 }
@@ -30,8 +33,7 @@ small { color: inherit; font-weight: 700 }
 }
 
 @keyframes stamp {
-  0% { scale: 2.5 }
-  4%, 90% { opacity: 1; scale: 1 }
+  from { opacity: 0; scale: 2.5 }
 }
 
 @keyframes fall {

@@ -15,3 +15,7 @@ text { font-size: 12px; font-variant-numeric: tabular-nums }
 .tearing .strain { stroke: white }
 .strap.tearing text { fill: white }
 .explained .band { stroke: white; stroke-width: 2 }
+
+@media (max-width: 600px) {
+  text { font-size: 14.5px }
+}

@@ -49,7 +49,7 @@ view Choice(rival: Rival, title: Str, manner: Str, edit chosen: Rival) {
       checked={@chosen == rival}
       on.change={@chosen = rival}
     />
-    <strong>{title}</strong>
+    {title}
     <small>{manner}</small>
   </label>
 }
