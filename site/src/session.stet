@@ -3,6 +3,7 @@ import storage
 import ./game { Move }
 import ./opponent
 import ./record { Record, Rival }
+import ./sound
 import ./thinking { think }
 
 // The computer waits this long, so that a player sees their own move before its answer.
@@ -50,10 +51,13 @@ action heave() {
 fn make(move: Move) {
   @saved.set(@current.followed_by(move))
   if move == :pull { heave() }
+  sound.play(move)
 }
 
 pub fn play(move: Move) {
-  if @is_players_turn and @position.allows(move) { make(move) }
+  if not @is_players_turn or not @position.allows(move) { return }
+  sound.wake()
+  make(move)
 }
 
 pub fn undo() {

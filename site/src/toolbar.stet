@@ -2,6 +2,7 @@
 import icons { Icon }
 import ./hand
 import ./session
+import ./sound
 
 pub view Toolbar(on.new_game, on.help) {
   <div class="toolbar">
@@ -11,6 +12,13 @@ pub view Toolbar(on.new_game, on.help) {
     </button>
     <button class="ghost small" on.click={on.new_game()}>
       <Icon name={icons.shuffle}/>"New game"
+    </button>
+    <button
+      class="ghost small"
+      aria-label={if sound.is_on { "Mute" } else { "Unmute" }}
+      on.click={sound.toggle()}
+    >
+      <Icon name={if sound.is_on { icons.volume_2 } else { icons.volume_x }}/>
     </button>
   </div>
 }
