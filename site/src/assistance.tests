@@ -1,6 +1,9 @@
 import test_tabs { css, open_tab, wait }
 import ./deal
+import ./game { Move }
 import ./playing { forecast, headline, open_game, scores }
+
+import ./search
 
 with test_tabs
 
@@ -46,4 +49,14 @@ test "following the advice beats the trainee" {
   tab.click("Play again")
   tab.click("Start")
   expect scores(tab) == "Yellow 0 of 10, White 0 of 10"
+}
+
+test "a tip's promise comes true when its turns are played out" {
+  game = deal.deal(1).after(:clamp(16))
+  tips = advice.tips(search.finished(game, advice.foresight))
+  expect tips[0].profit > 0
+  tip = tips[each(0, 1, 2)]
+  tab = open_game([Move.clamp(16), tip.move] + tip.sequel.map(turn => turn.move))
+  expect tab.count(css(".book-white .won")) - tab.count(css(".book-yellow .won")) == tip.profit
+  expect tab.count(css(".history li")) == 4
 }

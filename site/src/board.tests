@@ -1,4 +1,4 @@
-import test_tabs { css, open_tab, wait }
+import test_tabs { BrowserTab, css, open_tab, wait }
 import ./playing { pick }
 
 with test_tabs
@@ -22,4 +22,23 @@ test "a tucked page is drawn a row down and a notch in, with a tooth for each no
   expect ["x", "y", "width"].map(name => tab.attribute(florists, name)) == ["-236", "286", "278"]
   expect ["x", "y"].map(name => tab.attribute(css("#leaf-12 .paper"), name)) == ["-14", "254"]
   expect tab.count(css(".tooth")) == 15 + 2 and tab.count(css(`.tooth[x="15.5"]`)) == 2
+}
+
+test "each clamp, strap and grip is drawn at its own pages" {
+  tab = open_tab("/")
+  expect pages_under(tab, css("#clamp-yellow .frame"), 0, 10) == [4, 5]
+  expect pages_under(tab, css("#clamp-white .frame"), 10, 20) == [10, 11]
+  expect pages_under(tab, css(".strap", text: "29/120"), 0, 20) == [12, 13, 14]
+  expect pages_under(tab, css(".contact", text: "19"), 0, 20) == [9, 19]
+}
+
+// The ids in this range whose pages the target overlaps.
+fn pages_under(tab: BrowserTab, target: Str, from: Int, to: Int) -> List<Int> {
+  box = tab.bounding_box(target)
+  var ids = List<Int>()
+  for id in from..to {
+    if box.overlaps(tab.bounding_box(css("#leaf-{id} .paper"))) { ids.push(id) }
+  }
+
+  ids
 }

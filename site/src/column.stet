@@ -74,6 +74,10 @@ pub fn Column.slide(edit self, row: Row, slide: Slide) {
   claim every book: Book { order_of(@leaves, book) == order_of(old @leaves, book) }
   claim @clamps == old @clamps
 
+  spec moved = (old @leaves)[row]
+  spec to = old @landing(row, slide)
+  claim @leaves[to].id == moved.id and @leaves[to].depth == moved.depth + slide.step
+
   landing = @landing(row, slide)
   @leaves[row].depth += slide.step
   @leaves.swap(row, landing)

@@ -96,3 +96,11 @@ test "a pull counts even if the page is reloaded in the middle of it" {
   expect scores(tab) == "Yellow 1 of 10, White 2 of 10"
   expect tab.texts(css(".news")) == ["White pulled, took 2 pages and lost 1."]
 }
+
+test "a double click makes one move, and doesn't call the next player's pull" {
+  tab = open_game([])
+  pick(tab, "Florists")
+  tab.double_click("Make this move")
+  expect headline(tab) == "White to move" and not tab.is_disabled("Call a pull")
+  expect tab.texts(css(".leaf.latest")) == ["Florists"]
+}

@@ -29,6 +29,7 @@ pub fn contact_at(column: Column, row: Int) -> Contact? {
   claim if result is some(contact) {
     contact.row == row
       and contact.overlap == leaves[row - 1].depth + leaves[row].depth - 1
+      and contact.clamps == Book.all.count(book => 0 < row - column.clamps.of(book) < clamp_span)
       and contact.grip == contact.overlap * (row + clamp_weight * contact.clamps)
       and contact.grip > 0
   }

@@ -94,3 +94,14 @@ test "a new game is against the rival who was chosen" {
   tuck(tab, "Anvils")
   expect headline(tab) == "The Supervisor is counting…"
 }
+
+test "the supervisor finishes its search" {
+  set_time_limit(120s)
+  tab = open_game(
+    [:slide(16, :tuck), :slide(12, :tuck), :slide(7, :tuck)],
+    rival: :computer(:supervisor),
+  )
+  expect headline(tab) == "The Supervisor is counting…"
+  wait(5s)
+  expect headline(tab) == "Your move"
+}
