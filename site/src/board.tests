@@ -42,3 +42,12 @@ fn pages_under(tab: BrowserTab, target: Str, from: Int, to: Int) -> List<Int> {
 
   ids
 }
+
+test "a strap's bar fills in proportion to its strain" {
+  tab = open_tab("/")
+
+  // The top bundle is held by 12 of 80.
+  share = tab.bounding_box(css(".contact + .strap .strain")).width
+    / tab.bounding_box(css(".contact + .strap .track")).width
+  expect (share - 12.0 / 80.0).abs() < 0.001
+}

@@ -57,12 +57,10 @@ view Choosing() {
   <Forecast when="A pull now" game={game} book={game.to_move}/>
   <div class="buttons">
     <button on.click={hand.try_clamp(0)}>"Move clamp"</button>
-
-    // The second half of a double click on the last move mustn't call the next player's pull.
     <button
       class.primary={search.pull_pays(game)}
       disabled={not game.allows(:pull)}
-      on.click={if event.click_count < 2 { session.play(:pull) }}
+      on.click={session.play(:pull)}
     >
       "Call a pull"
     </button>

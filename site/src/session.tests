@@ -1,5 +1,5 @@
 import test_tabs { css, open_tab, wait }
-import ./playing { grips, headline, open_game, opening_grips, pick, scores, tuck }
+import ./playing { forecast, grips, headline, open_game, opening_grips, pick, scores, tuck }
 
 with test_tabs
 
@@ -73,6 +73,7 @@ test "two tabs make one answer between them" {
 
 test "the computer shows its count when it pulls" {
   tab = open_game([:slide(18, :tuck), :clamp(0), :clamp(15)], rival: :computer(:operator))
+  expect forecast(tab) == "For you, a pull now would take 0 and lose 1"
   wait(5s)
   expect tab.texts(css(".news")) == ["The Operator counted 1 to take and 0 to lose, then pulled."]
   expect scores(tab) == "Yellow 0 of 10, White 1 of 10"
