@@ -60,6 +60,8 @@ pub spec fn order_of(leaves: [Leaf], book: Book) -> [Int] {
 }
 
 pub fn Column.can_slide(self, row: Row, slide: Slide) -> Bool {
+  claim result == if slide == :tuck { @leaves[row].depth < 3 } else { @leaves[row].depth > 1 }
+
   1 <= @leaves[row].depth + slide.step <= deepest
 }
 
@@ -69,10 +71,27 @@ pub fn Column.landing(self, row: Row, slide: Slide) -> Row {
   if @leaves[next].book == @leaves[row].book { row } else { next }
 }
 
+// The page goes one notch, and trades rows with a rival page that's in its way. Nothing else about
+// any page changes.
+pub spec fn is_slid(before: Column, after: Column, row: Row, slide: Slide) -> Bool {
+  step = if slide == :tuck { 1 } else { -1 }
+  moved = before.leaves[row]
+  passes = 0 <= row + step < leaf_count and before.leaves[row + step].book != moved.book
+  to = if passes { row + step } else { row }
+  every at, leaf in after.leaves {
+    if at == to {
+      leaf.id == moved.id and leaf.book == moved.book and leaf.depth == moved.depth + step
+    } else {
+      leaf == before.leaves[if at == row { to } else { at }]
+    }
+  }
+}
+
 pub fn Column.slide(edit self, row: Row, slide: Slide) {
   require @can_slide(row, slide)
   claim every book: Book { order_of(@leaves, book) == order_of(old @leaves, book) }
   claim @clamps == old @clamps
+  claim is_slid(old self, self, row, slide)
 
   spec moved = (old @leaves)[row]
   spec to = old @landing(row, slide)
@@ -83,4 +102,9 @@ pub fn Column.slide(edit self, row: Row, slide: Slide) {
   @leaves.swap(row, landing)
 }
 
-pub fn Column.move_clamp(edit self, book: Book, row: ClampRow) { @clamps.set(book, row) }
+pub fn Column.move_clamp(edit self, book: Book, row: ClampRow) {
+  claim @clamps.of(book) == row and @clamps.of(book.rival()) == (old @clamps).of(book.rival())
+  claim @leaves == old @leaves
+
+  @clamps.set(book, row)
+}

@@ -12,6 +12,7 @@ test "a tuck goes a notch deeper, and under a rival page" {
 
 test "a withdrawal comes a notch out, and over a rival page" {
   expect after_slide("w1 y3 w2", 1, :withdraw) == "y2 w1 w2"
+  expect after_slide("w3 y2 w2", 1, :withdraw) == "y1 w3 w2"
 }
 
 test "a page stays in its row beside one of its own book" {

@@ -1,6 +1,8 @@
 // Turns, scores and the end of a game.
 import json { Json }
-import ./column { Book, Both, ClampRow, Column, Row, Slide, leaf_count, leaves_per_book, order_of }
+import ./column {
+  Book, Both, ClampRow, Column, Row, Slide, is_slid, leaf_count, leaves_per_book, order_of,
+}
 import ./grip { Bundle, Glue }
 
 pub const pages_to_win = 10
@@ -81,6 +83,20 @@ pub fn Game.after(self, move: Move) -> Game {
   claim if move == :pull {
     every row in 0..leaf_count { now[row].id == before[row].id }
   }
+
+  // A slide or a clamp's move does what was asked, and nothing else.
+  claim if move is :slide(row, slide) {
+    is_slid(@column, result.column, row, slide) and result.column.clamps == @column.clamps
+  }
+
+  claim if move is :clamp(row) {
+    result.column.clamps.of(@to_move) == row
+      and result.column.clamps.of(result.to_move) == @column.clamps.of(result.to_move)
+      and now == before
+  }
+
+  // Nobody can pass.
+  claim result.column != @column
 
   // Only a pull scores, and it scores just what was counted beforehand.
   claim move == :pull or result.gained == @gained

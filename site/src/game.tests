@@ -31,6 +31,11 @@ test "a player moves only their own pages, and can't pass by leaving the clamp w
   expect game.allows(:clamp(1)) and not game.allows(:clamp(0))
 }
 
+test "a clamp's move leaves the rival's clamp where it is" {
+  expect tense_game(:yellow).after(:clamp(5)).column.clamps == Both { yellow: 5, white: 0 }
+  expect tense_game(:white).after(:clamp(5)).column.clamps == Both { yellow: 0, white: 5 }
+}
+
 test "a pull can't be called with nothing to take" { expect not deal(1).allows(:pull) }
 
 test "a pull scores for both books, whoever calls it" {
