@@ -4,6 +4,9 @@ import ./column { Book, Column, Leaf, Row, clamp_span, leaf_count }
 // A clamp presses as hard as this many pages.
 pub const clamp_weight = 10
 
+// The claims below use these names, so this ties them to the figures in README.md.
+claim clamp_weight == 10 and clamp_span == 4 and leaf_count == 20
+
 // How much grip a binding bears for each page in its bundle.
 pub type Glue = Int where 1 <= it <= 100
 
@@ -49,10 +52,18 @@ pub fn contacts(column: Column) -> List<Contact> {
     if contact_at(column, row) is some(contact) { result.has(contact) }
   }
 
+  // There are no others, and none comes twice.
+  claim every contact in result { contact_at(column, contact.row) == contact }
+  claim every at in 1..result.size { result[at - 1].row < result[at].row }
+
   List.filled_by(leaf_count, row => row).filter_map(row => contact_at(column, row))
 }
 
-fn grip_at(column: Column, row: Int) -> Int { contact_at(column, row)?.grip else 0 }
+fn grip_at(column: Column, row: Int) -> Int {
+  claim result == if contact_at(column, row) is some(contact) { contact.grip } else { 0 }
+
+  contact_at(column, row)?.grip else 0
+}
 
 // The bundle that has the page in this row.
 pub fn bundle_at(column: Column, glue: Glue, row: Row) -> Bundle {
@@ -62,7 +73,7 @@ pub fn bundle_at(column: Column, glue: Glue, row: Row) -> Bundle {
   claim result.top == 0 or leaves[result.top - 1].book != result.book
   claim result.bottom == leaf_count - 1 or leaves[result.bottom + 1].book != result.book
   claim result.held == grip_at(column, result.top) + grip_at(column, result.bottom + 1)
-  claim result.bears == glue * result.size()
+  claim result.size() == result.bottom - result.top + 1 and result.bears == glue * result.size()
 
   book = column.leaves[row].book
   var top: Row = row, bottom: Row = row
@@ -74,6 +85,16 @@ pub fn bundle_at(column: Column, glue: Glue, row: Row) -> Bundle {
 }
 
 pub fn bundles(column: Column, glue: Glue) -> List<Bundle> {
+  // They cover the column from top to bottom, with no gap and no overlap.
+  claim result.first()?.top == 0 and result.last()?.bottom == leaf_count - 1
+  claim every at in 1..result.size { result[at].top == result[at - 1].bottom + 1 }
+
+  // Each is the bundle by which a pull judges its pages.
+  claim every bundle in result {
+    bundle.top <= bundle.bottom
+      and every row in bundle.top..=bundle.bottom { bundle_at(column, glue, row) == bundle }
+  }
+
   var found = List<Bundle>(), row = 0
   while row < leaf_count {
     bundle = bundle_at(column, glue, row)
@@ -111,7 +132,11 @@ pub fn pulled(column: Column, glue: Glue) -> Column {
     (before, after) = (column.leaves[row], result.leaves[row])
     bundle = bundle_at(column, glue, row)
     after.id == before.id
-      and if bundle.held > bundle.bears { after.book != before.book } else { after == before }
+      and if bundle.held > bundle.bears {
+        after.book != before.book and after.depth == 1
+      } else {
+        after == before
+      }
   }
 
   leaves = List.filled_by(leaf_count, row => {
