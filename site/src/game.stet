@@ -7,6 +7,9 @@ import ./grip { Bundle, Glue }
 
 pub const pages_to_win = 10
 
+// The claims below use these names, so this ties them to the figures in README.md.
+claim pages_to_win == 10 and leaves_per_book == 10
+
 // The glue dries as a game goes on, since two careful players could otherwise dodge for a long
 // time.
 pub const fresh_glue = 40
@@ -37,16 +40,23 @@ fn size_of(column: Column, book: Book) -> Int { column.leaves.count(leaf => leaf
 
 pub fn Game.new(take column: Column) -> Game {
   require size_of(column, :yellow) == leaves_per_book
+  claim result.column == column and result.to_move == :yellow and result.turns_taken == 0
+  claim result.gained.yellow == 0 and result.gained.white == 0
 
   Game { column }
 }
 
 pub fn Game.glue(self) -> Glue {
+  claim result == if @turns_taken < 60 { 40 - 5 * (@turns_taken / 10) } else { 10 }
+
   max(dry_glue, fresh_glue - @turns_taken / turns_per_glue_step * glue_step)
 }
 
 // This is none once the glue is as weak as it gets.
 pub fn Game.turns_until_glue_dries(self) -> Int? {
+  claim (result is none) == (@turns_taken >= 60)
+  claim if result is some(turns) { 1 <= turns <= 10 and (@turns_taken + turns) % 10 == 0 }
+
   if @glue() == dry_glue { return none }
   turns_per_glue_step - @turns_taken % turns_per_glue_step
 }
@@ -63,6 +73,15 @@ pub fn Game.tally(self, book: Book) -> Tally {
 }
 
 pub fn Game.allows(self, move: Move) -> Bool {
+  claim result
+    == (@winner is none and match move {
+      :slide(row, :tuck) => @column.leaves[row].book == @to_move and @column.leaves[row].depth < 3
+      :slide(row, :withdraw) =>
+        @column.leaves[row].book == @to_move and @column.leaves[row].depth > 1
+      :clamp(row) => row != @column.clamps.of(@to_move)
+      :pull => @tally(@to_move).takes >= 1
+    })
+
   if @winner is not none { return false }
   match move {
     :slide(row, slide) => @column.leaves[row].book == @to_move and @column.can_slide(row, slide)
@@ -76,7 +95,10 @@ pub fn Game.after(self, move: Move) -> Game {
   require @allows(move)
   spec before = @column.leaves
   spec now = result.column.leaves
+
+  // Every move takes one turn, even a pull.
   claim result.to_move != @to_move
+  claim result.turns_taken == @turns_taken + 1
 
   // Pages of one book never pass through each other, and none is ever made or lost.
   claim move == :pull or every book: Book { order_of(now, book) == order_of(before, book) }
@@ -104,6 +126,11 @@ pub fn Game.after(self, move: Move) -> Game {
     result.column == grip.pulled(@column, @glue())
       and result.gained.of(@to_move) == @gained.of(@to_move) + @tally(@to_move).takes
       and result.gained.of(result.to_move) == @gained.of(result.to_move) + @tally(@to_move).loses
+  }
+
+  // A tie goes to the caller.
+  claim if result.gained.yellow == result.gained.white and result.winner is some(book) {
+    book == @to_move
   }
 
   var column = copy @column, gained = @gained

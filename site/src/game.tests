@@ -15,6 +15,15 @@ pub fn late_game(to_move: Book, gained: Int) -> Game {
   Game { ..tense_game(to_move), gained: Both { yellow: gained, white: gained } }
 }
 
+// A pull here swaps the yellow page in row 17 for the white one under it.
+pub fn even_trade(to_move: Book, gained: Int) -> Game {
+  require 0 <= gained < pages_to_win
+
+  sketch = "y1 y1 y1 y1 y1 y1 y1 y1 w1 w1 w1 w1 w1 w1 w1 w1 w1 y2 w1 y1"
+  column = column_of(sketch, yellow_clamp: 0, white_clamp: 0)
+  Game { column, to_move, gained: Both { yellow: gained, white: gained } }
+}
+
 // Plays those of the moves that are allowed when their turn comes.
 pub fn game_after(seed: u32, moves: [Move]) -> Game {
   var game = deal(seed)
@@ -53,6 +62,18 @@ test "if both books reach ten, the higher total wins, and a tie goes to the call
   expect late_game(:white, 9).after(:pull).winner == :yellow
   caller = each(Book.yellow, Book.white)
   expect winner_of(Both { yellow: 10, white: 10 }, caller) == caller
+}
+
+test "an even trade at nine all wins for the book that calls it" {
+  caller = each(Book.yellow, Book.white)
+  game = even_trade(caller, 9).after(:pull)
+  expect game.gained == Both { yellow: 10, white: 10 } and game.winner == caller
+}
+
+test "a move of any kind on the tenth turn weakens the glue" {
+  game = Game { ..tense_game(:yellow), turns_taken: 9 }
+  move = each(Move.pull, Move.clamp(1), Move.slide(8, :tuck), Move.slide(13, :withdraw))
+  expect game.glue() == 40 and game.after(move).glue() == 35
 }
 
 test "the glue loses five every ten turns, down to ten" {
