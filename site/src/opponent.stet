@@ -40,6 +40,11 @@ pub fn choose(search: Search, level: Level, seed: u32) -> Move? {
   for plan in search.plans {
     invariant if choice == some(Move.pull) { pull_pays(search.game) }
 
+    // A later win is worth nearly as much, so whim alone could put this one off.
+    if plan.move == :pull and search.game.after(:pull).winner == search.game.to_move {
+      return :pull
+    }
+
     value = plan.value + rng.below(level.whim)
     if choice is none or value > best { (choice, best) = (plan.move, value) }
   }

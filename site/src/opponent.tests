@@ -1,6 +1,6 @@
 import ./column { Book, Both }
 import ./deal { deal }
-import ./game { late_game, tense_game }
+import ./game { even_trade, late_game, tense_game }
 
 fn winner_between(levels: Both<Level>, seed: u32) -> Book? {
   var game = deal(seed)
@@ -19,6 +19,17 @@ test "even the trainee doesn't take one page at the cost of two" (seed: u32) {
 
 test "even the trainee takes a win" (seed: u32) {
   expect choose(search.finished(late_game(:yellow, 8), 1), :trainee, seed) == Move.pull
+}
+
+// The Supervisor can see later wins from here too, and its whim used to prefer one of those.
+test "no level puts off a win" {
+  level = each(Level.trainee, Level.operator, Level.supervisor)
+  found = search.finished(late_game(:yellow, 8), level.foresight)
+  for seed in 0..50 { expect choose(found, level, u32(seed)) == Move.pull }
+}
+
+test "a win is taken even by an even trade" (seed: u32) {
+  expect choose(search.finished(even_trade(:white, 9), 1), :trainee, seed) == Move.pull
 }
 
 test "the operator usually beats the trainee, and their games end" {
