@@ -15,6 +15,13 @@ pub fn late_game(to_move: Book, gained: Int) -> Game {
   Game { ..tense_game(to_move), gained: Both { yellow: gained, white: gained } }
 }
 
+// The same pull, when White has gained nine pages to seven.
+pub fn lopsided_game(to_move: Book) -> Game {
+  sketch = "w1 w1 w1 w1 w1 w1 w1 w1 w1 w1 y1 y1 w3 y3 w3 y1"
+  column = column_of(sketch, yellow_clamp: 0, white_clamp: 0)
+  Game { column, to_move, gained: Both { yellow: 7, white: 9 } }
+}
+
 // A pull here swaps the yellow page in row 17 for the white one under it.
 pub fn even_trade(to_move: Book, gained: Int) -> Game {
   require 0 <= gained < pages_to_win

@@ -2,7 +2,7 @@
 import json { Json }
 import random
 import ./game { Move }
-import ./search { Foresight, Search, pull_pays }
+import ./search { Foresight, Search, is_sound, pull_pays }
 
 // `whim` is the most that chance adds to a move's value, in hundredths of a page.
 pub table Level | title: Str   | foresight: Foresight | whim: Int | manner: Str {
@@ -33,6 +33,16 @@ pub fn choose(search: Search, level: Level, seed: u32) -> Move? {
         or after.column.leaves.count(leaf => leaf.book == me)
           > game.column.leaves.count(leaf => leaf.book == me))
   }
+
+  // Once the search is done, it has a move in any game that isn't over, and never passes up a win.
+  claim if search.is_done() { (result is none) == (game.winner is not none) }
+  claim if search.is_done() and game.allows(:pull) and game.after(:pull).winner == me {
+    result == some(Move.pull)
+  }
+
+  // A clamp can always move to one of these rows.
+  prove game.winner is not none or is_sound(game, :clamp(0)) or is_sound(game, :clamp(1))
+  prove if game.allows(:pull) and game.after(:pull).winner == me { is_sound(game, :pull) }
 
   // The luck depends on the turn, so that taking a move back doesn't roll the dice again.
   var rng = random.new(Int(seed) + search.game.turns_taken)

@@ -20,6 +20,13 @@ pub data Plan { move: Move, value: Int }
 
 // Counts both sides of a pull. It pays if it wins, or else takes more than it loses.
 pub fn pull_pays(game: Game) -> Bool {
+  spec me = game.to_move
+  claim result
+    == (game.allows(:pull) and match game.after(:pull).winner {
+      some(winner) => winner == me
+      none => game.after(:pull).lead(me) > game.lead(me)
+    })
+
   if not game.allows(:pull) { return false }
   if game.after(:pull).winner is some(winner) { return winner == game.to_move }
   tally = game.tally(game.to_move)
@@ -34,6 +41,8 @@ pub fn is_sound(game: Game, move: Move) -> Bool {
 const all_moves = list_moves()
 
 fn list_moves() -> List<Move> {
+  claim every move: Move { result.has(move) }
+
   var moves: List<Move> = [:pull]
   for row in reverse 0..leaf_count {
     for slide in Slide.all { moves.push(:slide(row, slide)) }
@@ -55,6 +64,11 @@ pub type Search {
 }
   claim every move in @waiting { is_sound(@game, move) }
   claim every plan in @plans { is_sound(@game, plan.move) }
+
+  // No sound move is left out.
+  claim every move: Move {
+    if is_sound(@game, move) { @waiting.has(move) or @plans.any(plan => plan.move == move) }
+  }
 
 pub fn Search.new(take game: Game, foresight: Foresight) -> Search {
   waiting = all_moves.filter(move => is_sound(game, move))

@@ -1,9 +1,20 @@
 import ./deal { deal }
-import ./game { game_after, late_game, tense_game }
+import ./game { Tally, even_trade, game_after, late_game, lopsided_game, tense_game }
 
 test "a pull pays if it takes more than it loses" {
   expect pull_pays(tense_game(:yellow))
   expect not pull_pays(tense_game(:white))
+}
+
+test "an even trade pays only if it wins" {
+  expect pull_pays(even_trade(:white, 9))
+  expect not pull_pays(even_trade(:white, 8))
+}
+
+test "a pull that ends the game pays for the winner alone, whichever book takes more" {
+  (leader, trailer) = (lopsided_game(:white), lopsided_game(:yellow))
+  expect leader.tally(:white) == Tally { takes: 1, loses: 2 } and pull_pays(leader)
+  expect trailer.tally(:yellow) == Tally { takes: 2, loses: 1 } and not pull_pays(trailer)
 }
 
 test "every allowed slide and clamp move is searched" (seed: u32, move: Move) {
