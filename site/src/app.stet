@@ -1,3 +1,4 @@
+import ./advice
 import ./board { Board }
 import ./controls { Controls }
 import ./finale { Finale }
@@ -6,8 +7,17 @@ import ./help { Help }
 import ./keys
 import ./new_game { NewGame }
 import ./notes { Notes }
+import ./opponent
 import ./scoreboard { Scoreboard }
 import ./toolbar { Toolbar }
+
+// The computer chooses only from a finished search that looked as far ahead as its level does.
+claim before opponent.choose(found, level, _) {
+  found.is_done() and found.foresight == level.foresight
+}
+
+// The advice promises the best orderings over three turns.
+claim before advice.tips(found) { found.is_done() and found.foresight == 3 }
 
 view Page() {
   var is_starting = false

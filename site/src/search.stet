@@ -58,7 +58,7 @@ fn list_moves() -> List<Move> {
 // A search goes one move at a time, so that the page can draw in between.
 pub type Search {
   pub readonly game: Game,
-  foresight: Foresight,
+  pub readonly foresight: Foresight,
   waiting: List<Move>,
   pub readonly plans: List<Plan> = [],
 }

@@ -34,6 +34,8 @@ pub live is_players_turn = @is_open and @thinker is none
 task answer {
   restart on @current, @thinker
 
+  claim before make(made) { last opponent.choose returned some(made) }
+
   level = @thinker else return
   await sleep(courtesy)
   search = await think(@position, level.foresight)

@@ -1,5 +1,9 @@
+import json
 import test_tabs { css, open_tab, wait }
+import ./game { Move, game_after }
+import ./opponent { Level }
 import ./playing { forecast, grips, headline, open_game, opening_grips, pick, scores, tuck }
+import ./search
 
 with test_tabs
 
@@ -105,4 +109,22 @@ test "the supervisor finishes its search" {
   expect headline(tab) == "The Supervisor is counting…"
   wait(5s)
   expect headline(tab) == "Your move"
+}
+
+test "each level plays the move that its own foresight finds" {
+  set_time_limit(120s)
+  (level, foresight) = each((Level.trainee, 1), (Level.operator, 2), (Level.supervisor, 4))
+  moves: List<Move> = [:slide(18, :tuck), :slide(10, :tuck), :clamp(3)]
+  game = game_after(1, moves)
+  choices =
+    [1, 2, 3, 4].filter_map(turns => opponent.choose(search.finished(game, turns), level, 1))
+  expected = choices[foresight - 1]
+
+  // This position was picked because any other foresight finds another move.
+  expect choices.count(choice => choice == expected) == 1
+
+  tab = open_game(moves, rival: :computer(level))
+  wait(5s)
+  answered = Record { rival: :computer(level), moves: moves + [expected] }
+  expect tab.stored(:local, "game") == json.encode(answered)
 }
