@@ -1,5 +1,6 @@
 import test_tabs { BrowserTab, css, open_tab, wait }
-import ./playing { pick }
+import ./game { Move, game_after }
+import ./playing { open_game, pick }
 
 with test_tabs
 
@@ -50,4 +51,44 @@ test "a strap's bar fills in proportion to its strain" {
   share = tab.bounding_box(css(".contact + .strap .strain")).width
     / tab.bounding_box(css(".contact + .strap .track")).width
   expect (share - 12.0 / 80.0).abs() < 0.001
+}
+
+// SVG paints in the document's order, so only a shape that comes later can cover a text.
+fn covered_texts(tab: BrowserTab, drawing: Str, texts: Str) -> List<Text> {
+  shapes = tab.bounding_boxes(css("{drawing} :not(g, tspan, linearGradient, stop)"))
+  target = css("{drawing} {texts}")
+  var covered = List<Text>()
+  for at, box in tab.bounding_boxes(target) {
+    own = shapes.find(box) else panic("a text is one of the shapes")
+    if shapes[own + 1..].any(shape => shape.overlaps(box)) { covered.push(tab.texts(target)[at]) }
+  }
+
+  covered
+}
+
+const numbers = ":is(.contact, .strap) text"
+
+// These leave deep pages under both clamps, with grips of three digits.
+const crowding: List<Move> = [
+  :slide(16, :tuck), :slide(19, :tuck), :slide(18, :tuck), :clamp(16), :clamp(16),
+]
+
+test "nothing is drawn over a grip or a strap's numbers" {
+  tab = open_game(each([], crowding))
+  (width, height) = each((1280, 800), (360, 740))
+  tab.resize(width, height)
+  expect covered_texts(tab, "#board", numbers) == []
+
+  controls = tab.bounding_box(css("#controls"))
+  for box in tab.bounding_boxes(css("#board {numbers}")) {
+    expect box.x >= 0.0 and box.x + box.width <= F64(width)
+    expect box.y >= 0.0 and box.y + box.height <= F64(height)
+    expect box.height >= 9.0 and not box.overlaps(controls)
+  }
+}
+
+test "nothing is drawn over the numbers of the example in the rules" {
+  tab = open_tab("/")
+  tab.click("Rules")
+  expect covered_texts(tab, "dialog figure svg", numbers) == []
 }
