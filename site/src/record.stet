@@ -25,6 +25,16 @@ pub data Replay { turns: List<Turn>, game: Game }
 
 // A replay stops at the first move that isn't allowed.
 pub fn Record.replay(self) -> Replay {
+  spec made = result.turns
+  claim made.size <= @moves.size and every at, turn in made { turn.move == @moves[at] }
+  claim made.size == @moves.size or not result.game.allows(@moves[made.size])
+
+  // Each position follows from the one before it.
+  claim result.game.turns_taken == made.size
+  claim every at, turn in made {
+    turn.before.after(turn.move) == (made.get(at + 1)?.before else result.game)
+  }
+
   var game = deal(@seed), turns = List<Turn>()
   for move in @moves {
     if not game.allows(move) { break }

@@ -1,0 +1,34 @@
+import json
+
+const four_clamps: List<Move> = [:clamp(0), :clamp(2), :clamp(3), :clamp(4)]
+
+// How many moves Undo leaves, of none to four.
+fn left_by_undo(rival: Rival) -> List<Int?> {
+  List.filled_by(5, made => {
+    Record { rival, moves: four_clamps[..made] }.undone().map(record => Int(record.moves.size))
+  })
+}
+
+test "Undo goes back to just before a person's last move" {
+  expect left_by_undo(:friend) == [none, 0, 1, 2, 3]
+  expect left_by_undo(:computer(:operator)) == [none, 0, 0, 2, 2]
+}
+
+test "a move and its Undo keep the deal, the rival and the earlier moves" (
+  seed: u32,
+  rival: Rival,
+) {
+  record = Record { seed, rival, moves: four_clamps }
+  later = record.followed_by(:clamp(9))
+  expect later == Record { seed, rival, moves: four_clamps + [Move.clamp(9)] }
+  expect later.undone() == record
+}
+
+test "a replay starts from its own seed's deal" (seed: u32) {
+  expect Record { seed }.replay().game == deal(seed)
+  expect Record { seed, moves: four_clamps }.replay().turns[0].before == deal(seed)
+}
+
+test "a record reads back as it was saved" (record: Record) {
+  expect json.try_decode<Record>(json.encode(record)) == record
+}
