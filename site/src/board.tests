@@ -1,6 +1,6 @@
 import test_tabs { BrowserTab, css, open_tab, wait }
 import ./game { Move, game_after }
-import ./playing { open_game, pick }
+import ./playing { open_game, pick, trainee_moves }
 
 with test_tabs
 
@@ -91,4 +91,58 @@ test "nothing is drawn over the numbers of the example in the rules" {
   tab = open_tab("/")
   tab.click("Rules")
   expect covered_texts(tab, "dialog figure svg", numbers) == []
+}
+
+// Rows are 32 apart from y = 40, and a notch is 28 wide.
+fn expect_pages(tab: BrowserTab, game: Game) {
+  for row, leaf in game.column.leaves {
+    paper = css("#leaf-{leaf.id}.book-{leaf.book.name} .paper")
+    reach = 28 * leaf.depth - 14
+    left = if leaf.book == :yellow { -236 } else { -reach }
+    expect ["x", "y", "width"].map(name => tab.attribute(paper, name))
+      == ["{left}", "{30 + 32 * row}", "{236 + reach}"]
+    is_torn = grip.is_torn(game.column, game.glue(), row)
+    expect (tab.count(css("#leaf-{leaf.id}.tearing .rip")) == 1) == is_torn
+  }
+}
+
+// A book's pages would cross on their way to its spine if they joined it in another order.
+fn expect_no_crossing(tab: BrowserTab, game: Game, book: Book) {
+  roots = game.column.leaves.filter(leaf => leaf.book == book).map(leaf => {
+    path = tab.attribute(css("#leaf-{leaf.id} .curve"), "d") else panic("no path")
+    path.words().list()[1].to_float() else panic("a path starts with a point")
+  })
+
+  for at in 1..roots.size { expect roots[at - 1] < roots[at] }
+}
+
+fn expect_numbers(tab: BrowserTab, game: Game) {
+  contacts = grip.contacts(game.column)
+  expect tab.count(css(".contact")) == contacts.size
+  for contact in contacts {
+    drawn = ".contact[transform='translate(0 {24 + 32 * contact.row})']"
+    expect tab.texts(css(drawn)) == ["{contact.grip}"]
+    expect tab.count(css("{drawn} .tooth")) == contact.overlap
+  }
+
+  expect tab.texts(css(".strap")) == game.bundles().map(strap_text)
+  expect tab.texts(css(".strap.tearing"))
+    == game.bundles().filter(bundle => bundle.held > bundle.bears).map(strap_text)
+  expect tab.texts(css(".scoreboard strong"))
+    == ["{game.gained.yellow}", "{game.glue()}", "{game.gained.white}"]
+}
+
+fn strap_text(bundle: grip.Bundle) -> Text { "{bundle.held}/{bundle.bears}" }
+
+test "the board draws the position early in a game, late in it and at its end" {
+  set_time_limit(120s)
+  seed = u32(each(1..9))
+  moves = trainee_moves(seed, each(7, 18, 29, 200))
+  (tab, game) = (open_game(moves, seed: seed), game_after(seed, moves))
+  expect_pages(tab, game)
+  expect_numbers(tab, game)
+  for book in Book.all {
+    expect_no_crossing(tab, game, book)
+    expect (tab.count(css(".stamp.book-{book.name}")) == 1) == (game.winner == book)
+  }
 }

@@ -1,5 +1,7 @@
 import test_tabs { css, wait }
-import ./playing { forecast, grips, headline, open_game, opening_grips, pick, scores, tuck }
+import ./playing {
+  forecast, grips, headline, open_game, opening_grips, pick, scores, trainee_moves, tuck,
+}
 
 with test_tabs
 
@@ -103,4 +105,20 @@ test "a double click makes one move, and doesn't call the next player's pull" {
   tab.double_click("Make this move")
   expect headline(tab) == "White to move" and not tab.is_disabled("Call a pull")
   expect tab.texts(css(".leaf.latest")) == ["Florists"]
+}
+
+test "the ending names the winner, and gives the score from its side" {
+  (seed, title, detail) = each(
+    (u32(1), "Yellow", "They gained 10 pages to 8, in 37 turns."),
+    (u32(30), "White", "They gained 13 pages to 10, in 38 turns."),
+    (
+      u32(10),
+      "White",
+      "They gained 10 pages to 10, and a tie goes to the book that called the pull.",
+    ),
+  )
+  tab = open_game(trainee_moves(seed, 200), seed: seed)
+  expect headline(tab) == "The {title} Pages win" and tab.texts(css(".prompt")) == [detail]
+  expect tab.texts(css(".stamp strong")) == ["{title} wins"]
+  expect tab.has_text(css(".news"), "{title} pulled")
 }

@@ -1,14 +1,29 @@
 // Steps that the page tests share. A first visit deals yywywyyywwwywywwywyw.
 import json
 import test_tabs { BrowserTab, css, open_tab }
+import ./deal { deal }
 import ./game { Move }
+import ./opponent
 import ./record { Record, Rival }
+import ./search
 
-pub fn open_game(moves: List<Move>, rival: Rival = :friend) -> BrowserTab {
+pub fn open_game(moves: List<Move>, rival: Rival = :friend, seed: u32 = 1) -> BrowserTab {
   tab = open_tab("/")
-  tab.store(:local, "game", json.encode(Record { moves, rival }))
+  tab.store(:local, "game", json.encode(Record { seed, moves, rival }))
   tab.reload()
   tab
+}
+
+// The first turns of a game between two trainees, or all of it if it ends sooner.
+pub fn trainee_moves(seed: u32, turns: Int) -> List<Move> {
+  var game = deal(seed), moves = List<Move>()
+  for _ in 0..turns {
+    move = opponent.choose(search.finished(game, 1), :trainee, seed) else break
+    game = game.after(move)
+    moves.push(move)
+  }
+
+  moves
 }
 
 pub fn pick(tab: BrowserTab, heading: Str) { tab.click(css(".heading", text: heading)) }
