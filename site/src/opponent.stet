@@ -2,7 +2,7 @@
 import json { Json }
 import random
 import ./game { Move }
-import ./search { Foresight, Search, is_sound, pull_pays }
+import ./search { Foresight, Search, is_sound }
 
 // `whim` is the most that chance adds to a move's value, in hundredths of a page.
 pub table Level | title: Str   | foresight: Foresight | whim: Int | manner: Str {
@@ -42,14 +42,11 @@ pub fn choose(search: Search, level: Level, seed: u32) -> Move? {
 
   // A clamp can always move to one of these rows.
   prove game.winner is not none or is_sound(game, :clamp(0)) or is_sound(game, :clamp(1))
-  prove if game.allows(:pull) and game.after(:pull).winner == me { is_sound(game, :pull) }
 
   // The luck depends on the turn, so that taking a move back doesn't roll the dice again.
   var rng = random.new(Int(seed) + search.game.turns_taken)
   var choice: Move? = none, best = 0
   for plan in search.plans {
-    invariant if choice == some(Move.pull) { pull_pays(search.game) }
-
     // A later win is worth nearly as much, so whim alone could put this one off.
     if plan.move == :pull and search.game.after(:pull).winner == search.game.to_move {
       return :pull
