@@ -13,6 +13,16 @@ pub data Tip { move: Move, sequel: List<Turn>, profit: Int, winner: Book? }
 pub fn tips(found: Search) -> List<Tip> {
   claim every tip in result { found.game.allows(tip.move) }
 
+  // There are three, and any move that the search values more than a tip is offered before it.
+  claim result.size == min(3, found.plans.size)
+  claim every at, tip in result {
+    any own in found.plans {
+      own.move == tip.move and every other in found.plans {
+        other.value <= own.value or any earlier in 0..at { result[earlier].move == other.move }
+      }
+    }
+  }
+
   var plans = found.plans.sorted_by(plan => -plan.value)
   plans.truncate(tips_offered)
   plans.map(plan => tip_for(found.game, plan.move))

@@ -1,5 +1,6 @@
 import ./deal { deal }
-import ./game { late_game }
+import ./game { game_after, late_game }
+import ./playing { trainee_moves }
 
 test "a winning pull comes first, and nothing follows it" {
   best = tips(search.finished(late_game(:yellow, 8), foresight))[0]
@@ -12,4 +13,24 @@ test "a tip's profit leaves out the lead that its book has already" {
   pulls = tip.sequel.filter(turn => turn.move == :pull).map(turn => turn.before.tally(:white))
   expect game.lead(:white) == 1
   expect tip.profit == pulls.sum(tally => tally.takes - tally.loses)
+}
+
+fn value_of(found: Search, move: Move) -> Int? {
+  found.plans.first_where(plan => plan.move == move)?.value
+}
+
+test "the tips are the best moves, and each goes on with both books' best play" {
+  seed = u32(each(1..5))
+  found = search.finished(game_after(seed, trainee_moves(seed, 10)), foresight)
+  best_values = found.plans.map(plan => plan.value).sorted().reversed()
+  for rank, tip in tips(found) {
+    expect value_of(found, tip.move) == best_values[rank] and tip.sequel.size == 2
+    var game = found.game.after(tip.move)
+    for at, turn in tip.sequel {
+      answers = search.finished(game, 2 - at)
+      expect turn.before == game
+      expect value_of(answers, turn.move) == answers.plans.map(plan => plan.value).max()
+      game = game.after(turn.move)
+    }
+  }
 }
