@@ -33,6 +33,16 @@ test "each clamp, strap and grip is drawn at its own pages" {
   expect pages_under(tab, css(".contact", text: "19"), 0, 20) == [9, 19]
 }
 
+test "a clamp that's being tried is drawn where it would go, and each clamp lights its own pages" {
+  tab = open_tab("/")
+  tab.set_reduced_motion(true)
+  tab.click("Move clamp")
+  for _ in 0..4 { tab.click("Lower") }
+  expect pages_under(tab, css("#clamp-yellow .frame"), 0, 10) == [6, 7]
+  expect pages_under(tab, css("#board .pressure:first-of-type"), 0, 20) == [6, 7, 14, 15]
+  expect pages_under(tab, css("#board .pressure:last-of-type"), 0, 20) == [1, 2, 10, 11]
+}
+
 // The ids in this range whose pages the target overlaps.
 fn pages_under(tab: BrowserTab, target: Str, from: Int, to: Int) -> List<Int> {
   box = tab.bounding_box(target)

@@ -2,6 +2,7 @@ import test_tabs { css, wait }
 import ./playing {
   forecast, grips, headline, open_game, opening_grips, pick, scores, trainee_moves, tuck,
 }
+import ./record { Record }
 
 with test_tabs
 
@@ -121,4 +122,18 @@ test "the ending names the winner, and gives the score from its side" {
   expect headline(tab) == "The {title} Pages win" and tab.texts(css(".prompt")) == [detail]
   expect tab.texts(css(".stamp strong")) == ["{title} wins"]
   expect tab.has_text(css(".news"), "{title} pulled")
+}
+
+test "the forecast warns of a pull that would hand over the game" {
+  moves = trainee_moves(3, 200)
+  turns = Record { seed: 3, moves }.replay().turns
+  at = turns.find_where(turn => hands_over(turn.before)) else panic("this game has no such pull")
+  tab = open_game(moves[..at], seed: 3)
+  rival = if at % 2 == 0 { "White" } else { "Yellow" }
+  expect forecast(tab).ends_with(", and {rival} would win")
+  expect tab.is_enabled("Call a pull") and tab.count(css("#controls .primary")) == 0
+}
+
+fn hands_over(game: Game) -> Bool {
+  game.allows(:pull) and game.after(:pull).winner == game.to_move.rival()
 }

@@ -26,6 +26,16 @@ test "a pull by the keys waits for Enter" {
   expect scores(tab) == "Yellow 1 of 10, White 2 of 10"
 }
 
+test "T turns a withdrawal back into a tuck, and U takes a move back" {
+  tab = open_game([:slide(0, :tuck), :clamp(0)])
+  for key in ["down", "w"] { tab.press(key) }
+  expect headline(tab) == "Withdraw Anvils a notch"
+  tab.press("t")
+  expect headline(tab) == "Tuck Anvils deeper"
+  tab.press("u")
+  expect tab.texts(css(".history li")) == ["Yellow tucked Anvils deeper."]
+}
+
 test "the arrows stop at the end of the book" {
   tab = open_game([])
   for key in ["down", "up", "up"] { tab.press(key) }

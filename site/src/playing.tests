@@ -14,7 +14,8 @@ pub fn open_game(moves: List<Move>, rival: Rival = :friend, seed: u32 = 1) -> Br
   tab
 }
 
-// The first turns of a game between two trainees, or all of it if it ends sooner.
+// The first turns of a game between two trainees, or all of it if it ends sooner. Some tests pick a
+// seed for how its game goes, and may need another if the trainee is tuned.
 pub fn trainee_moves(seed: u32, turns: Int) -> List<Move> {
   var game = deal(seed), moves = List<Move>()
   for _ in 0..turns {
