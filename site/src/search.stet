@@ -75,7 +75,17 @@ pub fn Search.new(take game: Game, foresight: Foresight) -> Search {
   Search { game, foresight, waiting }
 }
 
-pub fn Search.is_done(self) -> Bool { @waiting.is_empty() }
+pub fn Search.is_done(self) -> Bool {
+  // By then it has tried every move that's allowed, but for a pull that doesn't pay.
+  claim if result {
+    every move: Move {
+      @plans.any(plan => plan.move == move)
+        == (@game.allows(move) and (move != :pull or pull_pays(@game)))
+    }
+  }
+
+  @waiting.is_empty()
+}
 
 pub fn Search.step(edit self) {
   move = @waiting.pop() else return
