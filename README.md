@@ -5,7 +5,7 @@ friend. It's a web page of HTML and SVG, written in Stet. Stet's pages are exper
 one has only been tried in Chromium.
 
     stet run --watch    # serves it on port 8080, and needs Node 22.15 or later
-    stet test           # needs Chromium too
+    stet test           # needs Chromium too, and with --scripts, Python 3
     stet prove
     stet release        # writes the site to site/dist
 
@@ -38,28 +38,50 @@ SPEC.md leaves these open, and this is how they were settled.
 
 These hold for every position and move.
 
+- **A move is allowed just when the rules above say so**, and nobody can pass.
+- **A tuck, a withdrawal or a clamp's move does what was asked, and nothing else.** A page goes one
+  notch, and trades rows with a rival page that's in its way. No other page changes its depth or its
+  book, and a player moves only their own clamp.
 - **Pages of one book never pass through each other.** A tuck, a withdrawal or a clamp's move leaves
   each book's pages in the same order, and a pull leaves every page in its row.
 - **There are always twenty pages.** Each book has its ten, plus those that it has stolen, less
   those stolen from it.
 - **Every contact has a grip, which is a positive whole number:** its overlap times the weight
-  above. There's a contact wherever rival pages touch, and nowhere else.
-- **A pull steals just the bundles that are held more tightly than they can bear**, and scores just
-  what was counted beforehand. No other move scores.
-- **A game is won exactly when a book has gained ten pages**, and never by the book with fewer.
+  above. The list of contacts has one wherever rival pages touch, none elsewhere and none twice.
+- **A pull steals just the bundles that are held more tightly than they can bear**, leaves them at
+  the first depth, and scores just what was counted beforehand. No other move scores. The list of
+  bundles has each page once, in the bundle by which a pull judges it.
+- **Every move takes one turn**, even a pull, and the glue weakens by the timetable above.
+- **A game is won exactly when a book has gained ten pages**, and never by the book with fewer. A
+  tie goes to the caller.
 - **The opponent chooses a pull only if it wins the game or takes more pages than it loses.** So its
-  pull never hands over the game. It only ever chooses a move that's allowed.
+  pull never hands over the game. It only ever chooses a move that's allowed. From a finished
+  search, it has a move in any game that isn't over, and **always takes a pull that wins**.
+- **A finished search has tried every move that's allowed**, but for a pull that doesn't pay. No tip
+  is offered ahead of a move that the search values more.
+- **A replay makes a saved game's moves in order**, up to the first that isn't allowed.
 
-The proofs say nothing about a call that panics or never ends.
+These rest on Stet's experimental model of a page.
+
+- The opponent chooses only from a finished search that was set to its level's foresight, and its
+  task makes no move but the chosen one. The advice comes from a finished search set to three turns.
+
+The proofs say nothing about a call that panics or never ends, or about what's drawn. Some
+conditions, such as that only an allowed move is played, are checked at run time wherever the
+compiler can't prove them.
 
 ## What's only tested
 
-- All that the page shows, including that each contact's grip is drawn. Page tests read back the
-  numbers, lists and positions, and compare them with answers worked out by hand.
-- That the page plays the move that the opponent chose, that the opponent finds a move, and that
-  the search and the advice are any good. The search is compared with one that doesn't prune.
-- Which moves are allowed, when a slide passes a rival page, the glue's timetable and the tie rule.
-- That the list of bundles that's drawn matches the ones that tear. Both are compared with a model.
+- **All that the page shows.** Page tests compare the numbers, lists and positions with answers
+  worked out by hand, and with the rules' own answers at four points in each of eight games.
+- **That each grip and strap can be read.** Nothing on the board is drawn over one, at a desktop's
+  size or a phone's, and test/legible.py looks for its ink in a picture of one position. The numbers
+  do fade during a pull, and the result is stamped over some of them when a game ends.
+- **The values that the search gives to moves**, and so whether the opponent and the advice are any
+  good. A search of three turns is compared with one that doesn't prune. In a position where each
+  foresight finds a different move, the levels play those of one, two and four turns.
+- That the computer answers at all, and a tip's sequel and profit.
+- That a deal has each page once, and that a replay starts from its own deal.
 - Dragging, the keys, Undo, saving, two tabs at once and the layout on a phone.
 
 The sounds run in the tests, but nobody has listened to them.
