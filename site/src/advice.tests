@@ -1,5 +1,5 @@
 import ./deal { deal }
-import ./game { game_after, late_game }
+import ./game { drying_game, game_after, late_game }
 import ./playing { trainee_moves }
 
 test "a winning pull comes first, and nothing follows it" {
@@ -13,6 +13,17 @@ test "a tip's profit leaves out the lead that its book has already" {
   pulls = tip.sequel.filter(turn => turn.move == :pull).map(turn => turn.before.tally(:white))
   expect game.lead(:white) == 1
   expect tip.profit == pulls.sum(tally => tally.takes - tally.loses)
+}
+
+test "a move isn't said to win if the rival can get away by an even trade" {
+  expect tip_for(drying_game(), :slide(4, :tuck)).winner is none
+}
+
+test "an even trade is offered first when it's the only way not to lose" {
+  game = drying_game().after(:slide(4, :tuck))
+  offered = tips(search.finished(game, foresight))
+  expect game.tally(:white).takes == game.tally(:white).loses
+  expect offered[0].move == :pull and offered.map(tip => tip.winner) == [none, :yellow, :yellow]
 }
 
 fn value_of(found: Search, move: Move) -> Int? {

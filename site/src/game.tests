@@ -31,6 +31,14 @@ pub fn even_trade(to_move: Book, gained: Int) -> Game {
   Game { column, to_move, gained: Both { yellow: gained, white: gained } }
 }
 
+// Two turns before the glue weakens, Yellow threatens to tuck the page in row 4 and then pull for
+// the win. White's only way out is to pull first, though that's an even trade.
+pub fn drying_game() -> Game {
+  sketch = "y1 w1 w1 w1 y2 w1 w1 w1 y3 y1 y1 w1 y1 y1 y1 y1 y1 w2 y1 y1"
+  column = column_of(sketch, yellow_clamp: 2, white_clamp: 14)
+  Game { column, turns_taken: 38, gained: Both { yellow: 6, white: 4 } }
+}
+
 // Plays those of the moves that are allowed when their turn comes.
 pub fn game_after(seed: u32, moves: [Move]) -> Game {
   var game = deal(seed)
