@@ -1,5 +1,5 @@
 import ./deal { deal }
-import ./game { drying_game, game_after, late_game }
+import ./game { allowed_moves, drying_game, endgame, game_after, late_game }
 import ./playing { trainee_moves }
 
 test "a winning pull comes first, and nothing follows it" {
@@ -24,6 +24,23 @@ test "an even trade is offered first when it's the only way not to lose" {
   offered = tips(search.finished(game, foresight))
   expect game.tally(:white).takes == game.tally(:white).loses
   expect offered[0].move == :pull and offered.map(tip => tip.winner) == [none, :yellow, :yellow]
+}
+
+// The book that wins within this many turns whatever its rival does, by the rules alone.
+fn sure_winner(game: Game, turns: Int) -> Book? {
+  if turns == 0 or game.winner is not none { return game.winner }
+  ends = allowed_moves(game).map(move => sure_winner(game.after(move), turns - 1))
+  if ends.has(game.to_move) { return game.to_move }
+  if ends.has(none) { none } else { game.to_move.rival() }
+}
+
+test "a tip wins or loses just when the rules make that sure, and no better end is missed" (
+  seed: u32,
+) {
+  game = endgame(seed)
+  offered = tips(search.finished(game, foresight))
+  expect offered[0].winner == sure_winner(game, 3)
+  for tip in offered { expect tip.winner == sure_winner(game.after(tip.move), 2) }
 }
 
 fn value_of(found: Search, move: Move) -> Int? {

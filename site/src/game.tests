@@ -1,3 +1,4 @@
+import random
 import ./column { Leaf }
 import ./deal { deal }
 import ./sketch { column_of }
@@ -37,6 +38,27 @@ pub fn drying_game() -> Game {
   sketch = "y1 w1 w1 w1 y2 w1 w1 w1 y3 y1 y1 w1 y1 y1 y1 y1 y1 w2 y1 y1"
   column = column_of(sketch, yellow_clamp: 2, white_clamp: 14)
   Game { column, turns_taken: 38, gained: Both { yellow: 6, white: 4 } }
+}
+
+// A deal with some pages tucked, just before the glue weakens, and with a score at which a pull
+// would fall one page short of winning.
+pub fn endgame(seed: u32) -> Game {
+  var rng = random.new(seed), leaves = copy deal(seed).column.leaves
+  for _ in 0..rng.below(6) { leaves[rng.below(20)].depth = 2 + rng.below(2) }
+  column = Column(leaves, Both { yellow: rng.below(17), white: rng.below(17) })
+  turns_taken = 10 * rng.below(5) + 8 + rng.below(2)
+  game = Game { column, turns_taken, to_move: Book.all[turns_taken % 2] }
+  tally = game.tally(:yellow)
+  gained = max(0, 9 - max(tally.takes, tally.loses))
+  Game { ..game, gained: Both { yellow: gained, white: gained } }
+}
+
+// This is listed apart from the search's own moves, so that it can check them.
+pub fn allowed_moves(game: Game) -> List<Move> {
+  var moves: List<Move> = [:pull]
+  for row in 0..20 { moves.extend([:slide(row, :tuck), :slide(row, :withdraw)]) }
+  for row in 0..17 { moves.push(:clamp(row)) }
+  moves.filter(move => game.allows(move))
 }
 
 // Plays those of the moves that are allowed when their turn comes.

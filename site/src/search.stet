@@ -76,12 +76,9 @@ pub fn Search.new(take game: Game, foresight: Foresight) -> Search {
 }
 
 pub fn Search.is_done(self) -> Bool {
-  // By then it has tried every move that's allowed, but for a pull that doesn't pay.
+  // By then it has tried every move that's allowed.
   claim if result {
-    every move: Move {
-      @plans.any(plan => plan.move == move)
-        == (@game.allows(move) and (move != :pull or pull_pays(@game)))
-    }
+    every move: Move { @plans.any(plan => plan.move == move) == @game.allows(move) }
   }
 
   @waiting.is_empty()

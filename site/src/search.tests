@@ -1,5 +1,5 @@
 import ./deal { deal }
-import ./game { Tally, even_trade, game_after, late_game, lopsided_game, tense_game }
+import ./game { Tally, allowed_moves, even_trade, game_after, late_game, lopsided_game, tense_game }
 
 test "a pull pays if it takes more than it loses" {
   expect pull_pays(tense_game(:yellow))
@@ -29,7 +29,7 @@ test "a winning pull is the best plan" {
 
 fn plain_value(game: Game, turns: Int) -> Int {
   if turns == 0 or game.winner is not none { return estimate(game) }
-  moves = all_moves.filter(move => is_sound(game, move))
+  moves = allowed_moves(game)
   moves.map(move => -plain_value(game.after(move), turns - 1)).max() else panic("no moves")
 }
 
