@@ -13,11 +13,13 @@ import ./toolbar { Toolbar }
 
 // The computer chooses only from a finished search that looked as far ahead as its level does.
 claim before opponent.choose(found, level, _) {
-  found.is_done() and found.foresight == level.foresight
+  found.is_done() and found.foresight == level.foresight and found.pulls == :paying
 }
 
-// The advice promises the best orderings over three turns.
-claim before advice.tips(found) { found.is_done() and found.foresight == 3 }
+// The advice promises the best orderings over three turns, whatever either player does.
+claim before advice.tips(found) {
+  found.is_done() and found.foresight == 3 and found.pulls == :all_allowed
+}
 
 view Page() {
   var is_starting = false

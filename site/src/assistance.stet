@@ -20,7 +20,7 @@ view Tips(game: Game) {
   task look {
     restart on game
 
-    search = await think(game, advice.foresight)
+    search = await think(game, advice.foresight, :all_allowed)
     @found = (search.game, advice.tips(search))
   }
 

@@ -2,7 +2,7 @@
 import json { Json }
 import random
 import ./game { Move }
-import ./search { Foresight, Search, is_sound }
+import ./search { Foresight, Search, is_tried }
 
 // `whim` is the most that chance adds to a move's value, in hundredths of a page.
 pub table Level | title: Str   | foresight: Foresight | whim: Int | manner: Str {
@@ -15,6 +15,7 @@ pub Level is Json
 
 // Returns none if the search has found no move, as when the game is over.
 pub fn choose(search: Search, level: Level, seed: u32) -> Move? {
+  require search.pulls == :paying
   spec game = search.game
   spec me = game.to_move
   claim (result is none) == search.plans.is_empty()
@@ -41,7 +42,9 @@ pub fn choose(search: Search, level: Level, seed: u32) -> Move? {
   }
 
   // A clamp can always move to one of these rows.
-  prove game.winner is not none or is_sound(game, :clamp(0)) or is_sound(game, :clamp(1))
+  prove game.winner is not none
+    or is_tried(game, :clamp(0), :paying)
+    or is_tried(game, :clamp(1), :paying)
 
   // The luck depends on the turn, so that taking a move back doesn't roll the dice again.
   var rng = random.new(Int(seed) + search.game.turns_taken)

@@ -6,7 +6,7 @@ fn winner_between(levels: Both<Level>, seed: u32) -> Book? {
   var game = deal(seed)
   while game.turns_taken < 200 {
     level = levels.of(game.to_move)
-    move = choose(search.finished(game, level.foresight), level, seed) else break
+    move = choose(search.finished(game, level.foresight, pulls: :paying), level, seed) else break
     game = game.after(move)
   }
 
@@ -14,22 +14,24 @@ fn winner_between(levels: Both<Level>, seed: u32) -> Book? {
 }
 
 test "even the trainee doesn't take one page at the cost of two" (seed: u32) {
-  expect choose(search.finished(tense_game(:white), 1), :trainee, seed) != Move.pull
+  expect choose(search.finished(tense_game(:white), 1, pulls: :paying), :trainee, seed) != Move.pull
 }
 
 test "even the trainee takes a win" (seed: u32) {
-  expect choose(search.finished(late_game(:yellow, 8), 1), :trainee, seed) == Move.pull
+  expect choose(search.finished(late_game(:yellow, 8), 1, pulls: :paying), :trainee, seed)
+    == Move.pull
 }
 
 // The Supervisor can see later wins from here too, and its whim used to prefer one of those.
 test "no level puts off a win" {
   level = each(Level.trainee, Level.operator, Level.supervisor)
-  found = search.finished(late_game(:yellow, 8), level.foresight)
+  found = search.finished(late_game(:yellow, 8), level.foresight, pulls: :paying)
   for seed in 0..50 { expect choose(found, level, u32(seed)) == Move.pull }
 }
 
 test "a win is taken even by an even trade" (seed: u32) {
-  expect choose(search.finished(even_trade(:white, 9), 1), :trainee, seed) == Move.pull
+  expect choose(search.finished(even_trade(:white, 9), 1, pulls: :paying), :trainee, seed)
+    == Move.pull
 }
 
 test "the operator usually beats the trainee, and their games end" {

@@ -19,7 +19,7 @@ pub fn open_game(moves: List<Move>, rival: Rival = :friend, seed: u32 = 1) -> Br
 pub fn trainee_moves(seed: u32, turns: Int) -> List<Move> {
   var game = deal(seed), moves = List<Move>()
   for _ in 0..turns {
-    move = opponent.choose(search.finished(game, 1), :trainee, seed) else break
+    move = opponent.choose(search.finished(game, 1, pulls: :paying), :trainee, seed) else break
     game = game.after(move)
     moves.push(move)
   }

@@ -33,8 +33,12 @@ pub fn pull_pays(game: Game) -> Bool {
   tally.takes > tally.loses
 }
 
-pub fn is_sound(game: Game, move: Move) -> Bool {
-  if move == :pull { pull_pays(game) } else { game.allows(move) }
+// Which pulls a search tries, for both books. The computer calls only those that pay, but a person
+// may call any, and even one that loses pages can save a game.
+pub type Pulls = all_allowed | paying
+
+pub fn is_tried(game: Game, move: Move, pulls: Pulls) -> Bool {
+  if move == :pull and pulls == :paying { pull_pays(game) } else { game.allows(move) }
 }
 
 // The forcing moves come first, which lets the search skip more of the others.
@@ -59,26 +63,30 @@ fn list_moves() -> List<Move> {
 pub type Search {
   pub readonly game: Game,
   pub readonly foresight: Foresight,
+  pub readonly pulls: Pulls,
   waiting: List<Move>,
   pub readonly plans: List<Plan> = [],
 }
-  claim every move in @waiting { is_sound(@game, move) }
-  claim every plan in @plans { is_sound(@game, plan.move) }
+  claim every move in @waiting { is_tried(@game, move, @pulls) }
+  claim every plan in @plans { is_tried(@game, plan.move, @pulls) }
 
-  // No sound move is left out.
+  // No move that should be tried is left out.
   claim every move: Move {
-    if is_sound(@game, move) { @waiting.has(move) or @plans.any(plan => plan.move == move) }
+    if is_tried(@game, move, @pulls) { @waiting.has(move) or @plans.any(plan => plan.move == move) }
   }
 
-pub fn Search.new(take game: Game, foresight: Foresight) -> Search {
-  waiting = all_moves.filter(move => is_sound(game, move))
-  Search { game, foresight, waiting }
+pub fn Search.new(take game: Game, foresight: Foresight, pulls: Pulls) -> Search {
+  waiting = all_moves.filter(move => is_tried(game, move, pulls))
+  Search { game, foresight, pulls, waiting }
 }
 
 pub fn Search.is_done(self) -> Bool {
-  // By then it has tried every move that's allowed.
+  // By then it has tried every move that's allowed, but for any pull that it was told to leave out.
   claim if result {
-    every move: Move { @plans.any(plan => plan.move == move) == @game.allows(move) }
+    every move: Move {
+      @plans.any(plan => plan.move == move)
+        == (@game.allows(move) and (@pulls == :all_allowed or move != :pull or pull_pays(@game)))
+    }
   }
 
   @waiting.is_empty()
@@ -86,23 +94,24 @@ pub fn Search.is_done(self) -> Bool {
 
 pub fn Search.step(edit self) {
   move = @waiting.pop() else return
-  value = -best_value(@game.after(move), @foresight - 1, -beyond_any_value, beyond_any_value)
+  after = @game.after(move)
+  value = -best_value(after, @pulls, @foresight - 1, -beyond_any_value, beyond_any_value)
   @plans.push(Plan { move, value })
 }
 
-pub fn finished(game: Game, foresight: Foresight) -> Search {
-  var search = Search(game, foresight)
+pub fn finished(game: Game, foresight: Foresight, pulls: Pulls = :all_allowed) -> Search {
+  var search = Search(game, foresight, pulls)
   while not search.is_done() { search.step() }
   search
 }
 
 // Negamax with alpha-beta pruning. The value is for the book whose turn it is.
-fn best_value(game: Game, turns: Int, floor: Int, ceiling: Int) -> Int {
+fn best_value(game: Game, pulls: Pulls, turns: Int, floor: Int, ceiling: Int) -> Int {
   if turns == 0 or game.winner is not none { return estimate(game) }
   var best = floor
   for move in all_moves {
-    if not is_sound(game, move) { continue }
-    best = max(best, -best_value(game.after(move), turns - 1, -ceiling, -best))
+    if not is_tried(game, move, pulls) { continue }
+    best = max(best, -best_value(game.after(move), pulls, turns - 1, -ceiling, -best))
     if best >= ceiling { break }
   }
 

@@ -27,16 +27,18 @@ test "a winning pull is the best plan" {
   expect plans.max_by(plan => plan.value)?.move == Move.pull
 }
 
-fn plain_value(game: Game, turns: Int) -> Int {
+fn plain_value(game: Game, turns: Int, pulls: Pulls) -> Int {
   if turns == 0 or game.winner is not none { return estimate(game) }
-  moves = allowed_moves(game)
-  moves.map(move => -plain_value(game.after(move), turns - 1)).max() else panic("no moves")
+  moves =
+    allowed_moves(game).filter(move => pulls == :all_allowed or move != :pull or pull_pays(game))
+  moves.map(move => -plain_value(game.after(move), turns - 1, pulls)).max() else panic("no moves")
 }
 
 test "pruning changes no plan's value" {
   tucks = List.filled_by(30, turn => Move.slide(turn * 7 % 20, :tuck))
   game = game_after(each(1, 2), tucks)
-  for plan in finished(game, 3).plans {
-    expect plan.value == -plain_value(game.after(plan.move), 2)
+  pulls = each(Pulls.all_allowed, Pulls.paying)
+  for plan in finished(game, 3, pulls: pulls).plans {
+    expect plan.value == -plain_value(game.after(plan.move), 2, pulls)
   }
 }

@@ -38,7 +38,7 @@ task answer {
 
   level = @thinker else return
   await sleep(courtesy)
-  search = await think(@position, level.foresight)
+  search = await think(@position, level.foresight, :paying)
   if search.game == @position and opponent.choose(search, level, @current.seed) is some(move) {
     make(move)
   }

@@ -116,8 +116,9 @@ test "each level plays the move that its own foresight finds" {
   (level, foresight) = each((Level.trainee, 1), (Level.operator, 2), (Level.supervisor, 4))
   moves: List<Move> = [:slide(18, :tuck), :slide(10, :tuck), :clamp(3)]
   game = game_after(1, moves)
-  choices =
-    [1, 2, 3, 4].filter_map(turns => opponent.choose(search.finished(game, turns), level, 1))
+  choices = [1, 2, 3, 4].filter_map(
+    turns => opponent.choose(search.finished(game, turns, pulls: :paying), level, 1)
+  )
   expected = choices[foresight - 1]
 
   // This position was picked because any other foresight finds another move.
