@@ -1,4 +1,4 @@
-import test_tabs { css, wait }
+import test_tabs { BrowserTab, css, wait }
 import ./playing { grips, headline, open_game, opening_grips, scores }
 
 with test_tabs
@@ -51,4 +51,17 @@ test "Escape calls off a drag" {
   tab.point_at(css("#board"), -80.0, 264.0)
   tab.pointer_up()
   expect headline(tab) == "Yellow to move" and grips(tab) == opening_grips
+}
+
+// The key goes on repeating, as it does if a finger rests on it for a second.
+fn hold(tab: BrowserTab, key: Str) {
+  tab.key_down(key)
+  for _ in 0..20 { tab.key_repeat(key) }
+  tab.key_up(key)
+}
+
+test "holding U takes back one move, and not the whole game" {
+  tab = open_game([:clamp(0), :clamp(2), :clamp(3), :clamp(4)])
+  hold(tab, "u")
+  expect tab.count(css(".history li")) == 3
 }
