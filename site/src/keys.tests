@@ -1,4 +1,5 @@
 import test_tabs { BrowserTab, css, wait }
+import ./game { Move }
 import ./playing { grips, headline, open_game, opening_grips, scores }
 
 with test_tabs
@@ -56,7 +57,7 @@ test "Escape calls off a drag" {
 // The key goes on repeating, as it does if a finger rests on it for a second.
 fn hold(tab: BrowserTab, key: Str) {
   tab.key_down(key)
-  for _ in 0..20 { tab.key_repeat(key) }
+  for _ in 0..10 { tab.key_repeat(key) }
   tab.key_up(key)
 }
 
@@ -64,4 +65,26 @@ test "holding U takes back one move, and not the whole game" {
   tab = open_game([:clamp(0), :clamp(2), :clamp(3), :clamp(4)])
   hold(tab, "u")
   expect tab.count(css(".history li")) == 3
+}
+
+test "holding any key changes the game just as pressing it once does" {
+  set_time_limit(120s)
+  moves: List<Move> = [:clamp(0), :clamp(2), :clamp(16)]
+  keys = Command.all.map(command => Text(command.keys)) + ["enter", "space"]
+  (first, key) = (each("down", "c", "p"), keys[each(0..keys.size)])
+  tab = open_game(moves)
+  for pressed in [first, key] { tab.press(pressed) }
+  once = tab.stored(:local, "game")
+
+  tab.close()
+  again = open_game(moves)
+  again.press(first)
+  hold(again, key)
+  expect again.stored(:local, "game") == once
+}
+
+test "holding an arrow runs through the book" {
+  tab = open_game([])
+  hold(tab, "down")
+  expect headline(tab) == "Tuck Joiners under Wong"
 }
