@@ -30,7 +30,9 @@ pub fn press(event: KeyEvent) {
     :clamp => hand.try_clamp(0)
     :pull => hand.try_move(:pull)
     :cancel => hand.cancel()
-    :undo => hand.undo()
+
+    // There's no redo, so a key that's held mustn't run back through the game.
+    :undo => if not event.repeat { hand.undo() }
   }
 
   // Enter then makes the move.
