@@ -88,3 +88,12 @@ test "holding an arrow runs through the book" {
   hold(tab, "down")
   expect headline(tab) == "Tuck Joiners under Wong"
 }
+
+test "Enter doesn't press Undo again when the move in hand can't be made" {
+  tab = open_game([:clamp(0), :clamp(2), :clamp(3)])
+  tab.click("Undo")
+  tab.press("p")
+  expect headline(tab) == "Call a pull" and tab.is_disabled("Make this move")
+  tab.press("enter")
+  expect tab.count(css(".history li")) == 2
+}
