@@ -97,3 +97,15 @@ test "Enter doesn't press Undo again when the move in hand can't be made" {
   tab.press("enter")
   expect tab.count(css(".history li")) == 2
 }
+
+test "after any key for a move, Enter makes the move in hand or does nothing" {
+  set_time_limit(120s)
+  (button, command) = (each("Undo", "New game"), each(Command.all))
+  if command is :cancel | :undo { return }
+  tab = open_game([:clamp(0), :clamp(2)])
+  tab.focus(button)
+  tab.press(command.keys)
+  made = tab.count(css("#confirm:enabled"))
+  tab.press("enter")
+  expect tab.count(css(".history li")) == 2 + made and tab.count(css("dialog")) == 0
+}
