@@ -35,8 +35,11 @@ pub fn press(event: KeyEvent) {
     :undo => if not event.repeat { hand.undo() }
   }
 
-  // Enter then makes the move.
-  if hand.can_confirm { Window.focus("confirm") }
+  // Enter then makes the move. If there's none to make, it mustn't press whichever button had the
+  // focus, which could be Undo.
+  if session.is_players_turn and command is not :cancel | :undo {
+    Window.focus(if hand.can_confirm { "confirm" } else { "controls" })
+  }
 }
 
 fn step(rows: Int) {
