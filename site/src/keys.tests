@@ -54,6 +54,13 @@ test "Escape calls off a drag" {
   expect headline(tab) == "Yellow to move" and grips(tab) == opening_grips
 }
 
+// Sound would move a test to Chromium, which is slow for one with many cases.
+fn open_muted(moves: List<Move>) -> BrowserTab {
+  tab = open_game(moves)
+  tab.store(:local, "muted", "true")
+  tab
+}
+
 // The key goes on repeating, as it does if a finger rests on it for a second.
 fn hold(tab: BrowserTab, key: Str) {
   tab.key_down(key)
@@ -72,12 +79,12 @@ test "holding any key changes the game just as pressing it once does" {
   moves: List<Move> = [:clamp(0), :clamp(2), :clamp(16)]
   keys = Command.all.map(command => Text(command.keys)) + ["enter", "space"]
   (first, key) = (each("down", "c", "p"), keys[each(0..keys.size)])
-  tab = open_game(moves)
+  tab = open_muted(moves)
   for pressed in [first, key] { tab.press(pressed) }
   once = tab.stored(:local, "game")
 
   tab.close()
-  again = open_game(moves)
+  again = open_muted(moves)
   again.press(first)
   hold(again, key)
   expect again.stored(:local, "game") == once
@@ -102,7 +109,7 @@ test "after any key for a move, Enter makes the move in hand or does nothing" {
   set_time_limit(120s)
   (button, command) = (each("Undo", "New game"), each(Command.all))
   if command is :cancel | :undo { return }
-  tab = open_game([:clamp(0), :clamp(2)])
+  tab = open_muted([:clamp(0), :clamp(2)])
   tab.focus(button)
   tab.press(command.keys)
   made = tab.count(css("#confirm:enabled"))
