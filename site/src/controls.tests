@@ -92,6 +92,14 @@ test "nothing can be moved during a pull, and Undo calls it off" {
   expect scores(tab) == "Yellow 0 of 10, White 0 of 10"
 }
 
+test "Undo during a pull doesn't play out the pull before it" {
+  tab = open_game([:slide(0, :tuck), :clamp(15), :pull])
+  before = scores(tab)
+  tab.click("Call a pull")
+  tab.click("Undo")
+  expect scores(tab) == before and headline(tab) == "White to move"
+}
+
 test "a pull counts even if the page is reloaded in the middle of it" {
   tab = open_game([:clamp(16)])
   tab.click("Call a pull")
