@@ -25,6 +25,23 @@ test "a move that's being tried is dropped when another tab moves" {
   expect headline(first) == "White to move" and grips(first) == grips(second)
 }
 
+test "once a pull is taken back, from either tab, the page shows the game that's saved" {
+  set_time_limit(120s)
+  moves: List<Move> = [:slide(0, :tuck), :clamp(15), :pull, :clamp(16), :slide(1, :tuck)]
+  (caller, other) = (open_game(moves[..each(2, 3, 5)]), open_tab("/"))
+  caller.click("Mute")
+  caller.click("Call a pull")
+  wait(100ms)
+  expect headline(caller) == "Heave!"
+
+  undoer = if each(true, false) { caller } else { other }
+  for _ in 0..each(1, 2, 3) { undoer.press("u") }
+  wait(100ms)
+  fresh = open_tab("/")
+  expect headline(caller) == headline(fresh)
+  expect scores(caller) == scores(fresh) and grips(caller) == grips(fresh)
+}
+
 test "a new game asks first, and is dealt afresh" {
   tab = open_game([:clamp(3)])
   tab.click("New game")
