@@ -2,7 +2,7 @@
 import storage
 import ./game { Move }
 import ./opponent
-import ./record { Record, Rival }
+import ./record { Record, Rival, Turn }
 import ./sound
 import ./thinking { think }
 
@@ -18,10 +18,14 @@ pub live position = @replay.game
 pub live turns = @replay.turns
 pub live can_undo = not @turns.is_empty()
 
-// While a pull plays out on the screen, this is the position that it was called in.
-pub live pulling = match @turns.last() {
-  some(turn) if heave.running and turn.move == :pull => some(turn.before)
-  else => none
+var latest_pull: Turn? = none
+
+// While a pull plays out on the screen, this is the position that it was called in. It lapses if
+// the game changes under it.
+pub live pulling = if heave.running and @latest_pull == @turns.last() {
+  @latest_pull?.before
+} else {
+  none
 }
 
 live is_open = @position.winner is none and @pulling is none
@@ -47,6 +51,7 @@ task answer {
 action heave() {
   restart if running
 
+  @latest_pull = @turns.last()
   await sleep(pull_time)
 }
 
