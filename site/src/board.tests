@@ -97,6 +97,13 @@ test "nothing is drawn over a grip or a strap's numbers" {
   }
 }
 
+test "the result's stamp leaves the last position by itself" {
+  tab = open_game(trainee_moves(1, 200))
+  expect tab.is_visible("Yellow wins")
+  wait(6s)
+  expect not tab.is_visible("Yellow wins") and tab.is_visible("The Yellow Pages win")
+}
+
 test "nothing is drawn over the numbers of the example in the rules" {
   tab = open_tab("/")
   tab.click("Rules")
