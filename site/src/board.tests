@@ -97,6 +97,16 @@ test "nothing is drawn over a grip or a strap's numbers" {
   }
 }
 
+test "once the page has settled, nothing on the desk covers a number at any stage of a game" {
+  set_time_limit(120s)
+  (seed, turns) = each((u32(2), 18), (u32(1), 200), (u32(30), 200))
+  tab = open_game(trainee_moves(seed, turns), seed: seed)
+  (width, height) = each((1280, 800), (360, 740))
+  tab.resize(width, height)
+  wait(6s)
+  expect covered_texts(tab, ".desk", numbers) == []
+}
+
 test "the result's stamp leaves the last position by itself" {
   tab = open_game(trainee_moves(1, 200))
   expect tab.is_visible("Yellow wins")
