@@ -1,4 +1,11 @@
-.finale { position: absolute; inset: 0; display: grid; place-items: center; pointer-events: none }
+.finale {
+  position: absolute;
+  inset: 0;
+  display: grid;
+  place-items: center;
+  pointer-events: none;
+  animation: fade 0.4s 4.6s forwards;
+}
 
 .stamp {
   display: grid;
@@ -15,7 +22,7 @@
   animation: stamp 0.3s ease-in;
 }
 
-/* This uncovers the last position. */
+/* This uncovers the last position sooner. */
 .stamp:hover { opacity: 0.08 }
 
 strong { font: italic 700 clamp(2.5rem, 6vw, 4.5rem)/1.2 var(--font-heading) }
@@ -34,6 +41,10 @@ small { color: inherit; font-weight: 700 }
 
 @keyframes stamp {
   from { opacity: 0; scale: 2.5 }
+}
+
+@keyframes fade {
+  to { opacity: 0 }
 }
 
 @keyframes fall {

@@ -5,7 +5,19 @@ import ./names
 
 const scrap_count = 36
 
+// The stamp covers some of the numbers, so it goes once finale.css has faded it out.
+const stamp_time = 5s
+
 pub view Finale(winner: Book) {
+  var is_over = false
+
+  task lift {
+    await sleep(stamp_time)
+    @is_over = true
+  }
+
+  if @is_over { return }
+
   <div class="finale" aria-hidden="true">
     for scrap in 0..scrap_count {
       <span
