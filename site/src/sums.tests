@@ -28,3 +28,11 @@ test "a bundle at either end of the column has one contact" {
   tab.hover(css(".heading", text: page))
   expect tab.texts(css(".sums dt")) == [contact]
 }
+
+test "the keys can show the sums of a rival's bundle" {
+  tab = open_game([])
+  tab.press("shift+up")
+  expect tab.texts(css(".sums h2")) == ["The grip on Vogel"]
+  expect tab.texts(css(".sums dd")) == ["1 notch × 17 pages = 17", "1 notch × 18 pages = 18"]
+  expect tab.texts(css(".strap.explained")) == ["35/40"]
+}
