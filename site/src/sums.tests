@@ -1,5 +1,5 @@
-import test_tabs { css }
-import ./playing { open_game, pick }
+import test_tabs { css, wait }
+import ./playing { open_game, pick, trainee_moves }
 
 with test_tabs
 
@@ -35,4 +35,27 @@ test "the keys can show the sums of a rival's bundle" {
   expect tab.texts(css(".sums h2")) == ["The grip on Vogel"]
   expect tab.texts(css(".sums dd")) == ["1 notch × 17 pages = 17", "1 notch × 18 pages = 18"]
   expect tab.texts(css(".strap.explained")) == ["35/40"]
+}
+
+test "the keys reach all the sums that the pointer does, at any stage of a game" {
+  set_time_limit(120s)
+  (turns, has_trial) = each((0, false), (18, true), (29, false), (200, false))
+  tab = open_game(trainee_moves(1, turns))
+  wait(6s)
+  if has_trial { tab.press("down") }
+
+  var by_keys = Set<Text>(), by_pointer = Set<Text>()
+  for key in ["shift+up", "shift+down"] {
+    for _ in 0..tab.count(css(".strap")) {
+      tab.press(key)
+      _ = by_keys.add(tab.texts(css(".sums"))[0])
+    }
+  }
+
+  for id in 0..20 {
+    tab.hover(css("#leaf-{id} .heading"))
+    _ = by_pointer.add(tab.texts(css(".sums"))[0])
+  }
+
+  expect by_keys.size == tab.count(css(".strap")) and by_keys == by_pointer
 }
