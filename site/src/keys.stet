@@ -3,6 +3,7 @@ import widgets/shortcuts
 import ./drag
 import ./hand
 import ./session
+import ./sums
 
 pub table Command | label: Str                                | keys: shortcuts.Keys {
   up              | "Pick the page above, or raise the clamp" | "up"
@@ -11,6 +12,8 @@ pub table Command | label: Str                                | keys: shortcuts.
   withdraw        | "Withdraw the page"                       | "w"
   clamp           | "Pick the clamp"                          | "c"
   pull            | "Get ready to pull"                       | "p"
+  sums_above      | "Show the sums for the bundle above"      | "shift+up"
+  sums_below      | "Show the sums for the bundle below"      | "shift+down"
   cancel          | "Put it back"                             | "escape"
   undo            | "Undo"                                    | "u"
 }
@@ -29,6 +32,8 @@ pub fn press(event: KeyEvent) {
     :withdraw => hand.try_slide(:withdraw)
     :clamp => hand.try_clamp(0)
     :pull => hand.try_move(:pull)
+    :sums_above => sums.step(-1)
+    :sums_below => sums.step(1)
     :cancel => hand.cancel()
 
     // There's no redo, so a key that's held mustn't run back through the game.
@@ -37,7 +42,7 @@ pub fn press(event: KeyEvent) {
 
   // Enter then makes the move. If there's none to make, it mustn't press whichever button had the
   // focus, which could be Undo.
-  if session.is_players_turn and command is not :cancel | :undo {
+  if session.is_players_turn and command is not :sums_above | :sums_below | :cancel | :undo {
     Window.focus(if hand.can_confirm { "confirm" } else { "controls" })
   }
 }
@@ -49,5 +54,9 @@ fn step(rows: Int) {
   own = game.column.leaves.filter(leaf => leaf.book == game.to_move)
   start = if rows > 0 { -1 } else { own.size }
   held = own.find_where(leaf => hand.held_leaf == leaf.id).map(at => Int(at)) else start
-  if own.get(held + rows) is some(next) { hand.try_leaf(next.id) }
+  next = own.get(held + rows) else return
+  hand.try_leaf(next.id)
+
+  // The sums go back to following the page in hand.
+  sums.point_at(none)
 }

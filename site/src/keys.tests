@@ -61,11 +61,12 @@ fn open_muted(moves: List<Move>) -> BrowserTab {
   tab
 }
 
-// The key goes on repeating, as it does if a finger rests on it for a second.
-fn hold(tab: BrowserTab, key: Str) {
-  tab.key_down(key)
-  for _ in 0..10 { tab.key_repeat(key) }
-  tab.key_up(key)
+// The last key of a chord such as "shift+up" repeats, as it does if a finger rests on it.
+fn hold(tab: BrowserTab, chord: Str) {
+  keys = chord.split('+').list()
+  for key in keys { tab.key_down(key) }
+  for _ in 0..10 { tab.key_repeat(keys[keys.size - 1]) }
+  for key in keys.reversed() { tab.key_up(key) }
 }
 
 test "holding U takes back one move, and not the whole game" {
@@ -108,7 +109,7 @@ test "Enter doesn't press Undo again when the move in hand can't be made" {
 test "after any key for a move, Enter makes the move in hand or does nothing" {
   set_time_limit(120s)
   (button, command) = (each("Undo", "New game"), each(Command.all))
-  if command is :cancel | :undo { return }
+  if command is :sums_above | :sums_below | :cancel | :undo { return }
   tab = open_muted([:clamp(0), :clamp(2)])
   tab.focus(button)
   tab.press(command.keys)

@@ -8,7 +8,13 @@ var pointed_leaf: Int? = none
 
 pub fn point_at(id: Int?) { @pointed_leaf = id }
 
-// With no page under the pointer or in the hand, it's the bundle that's under the most strain.
+// Points at the bundle above or below the one that's explained, if there is one.
+pub fn step(rows: Int) {
+  row = if rows < 0 { @explained.top - 1 } else { @explained.bottom + 1 }
+  if hand.shown.column.leaves.get(row) is some(leaf) { point_at(leaf.id) }
+}
+
+// With no page pointed at or in the hand, it's the bundle that's under the most strain.
 pub live explained = bundle_of(@pointed_leaf) else bundle_of(hand.held_leaf) else tightest()
 
 fn bundle_of(id: Int?) -> Bundle? {

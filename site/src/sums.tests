@@ -59,3 +59,11 @@ test "the keys reach all the sums that the pointer does, at any stage of a game"
 
   expect by_keys.size == tab.count(css(".strap")) and by_keys == by_pointer
 }
+
+test "the sums keys leave a move in hand, and picking a page brings the sums back to it" {
+  tab = open_game([])
+  for key in ["down", "shift+down"] { tab.press(key) }
+  expect tab.texts(css(".sums h2")) == ["The grip on Novak"] and tab.is_focused("Make this move")
+  tab.press("down")
+  expect tab.texts(css(".sums h2")) == ["The grip on Bakers to Cobblers"]
+}
