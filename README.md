@@ -13,6 +13,25 @@ Click one of your pages, or your clamp, to see what a move would do before you m
 to move at once. *Directory assistance* searches for the most profitable orderings, and *Rules* has
 a worked example and the keys. The game is kept in the browser.
 
+## Questions for the owner
+
+SPEC.md leaves these open. Each says what the page does today.
+
+- **Should losses count against the ten pages?** They don't, so a book can win at ten all, no
+  thicker than it began, by calling the last pull. In simulated games that needed a lead of ten,
+  even players hardly ever finished.
+- **Should there be a draw?** The glue weakens to hurry a game along, but nothing forces it to end.
+  A player who only moved the clamp to and fro held the Supervisor off for 200 turns in 3 deals of
+  59.
+- **Should the computer call a pull that doesn't pay, to save a game?** It never does, so it can
+  lose where an even trade would have got it out. Nor does it expect such a pull from you.
+- **Should there be a Redo, or a way back to the last game?** Undo is final, and so is *New game*,
+  which asks first.
+- **Should a player be told of a damaged save?** One that can't be read gives way to a new game, and
+  one with a move against the rules goes on from just before it. Neither says so.
+- **Does a phone on its side matter?** It's playable, but the controls leave room for only about six
+  rows at a time.
+
 ## The game
 
 - Each book starts with ten pages in one column. On your turn you do one of four things.
@@ -24,15 +43,9 @@ a worked example and the keys. The game is kept in the browser.
 - A **bundle** is a run of one book's pages. A pull tears out every bundle, of either book, that's
   held more tightly than its binding bears. Those pages keep their rows and join the other book, at
   the first depth.
-- The first book to gain ten pages wins.
-
-SPEC.md leaves these open, and this is how they were settled.
-
-- **Gaining ten pages** means stealing ten in all, and losses aren't subtracted. In simulated games
-  that needed a lead of ten, even players hardly ever finished.
+- **The first book to gain ten pages wins.** That's ten stolen in all, and losses aren't subtracted.
 - **If one pull takes both books to ten**, the higher total wins, and a tie goes to the caller.
-- **A binding bears 40 a page**, and 5 less after every ten turns, down to 10. That shortens games
-  between careful players, though nothing forces a game to end.
+- **A binding bears 40 a page**, and 5 less after every ten turns, down to 10.
 
 ## What's proved
 
@@ -57,14 +70,16 @@ These hold for every position and move.
 - **The opponent chooses a pull only if it wins the game or takes more pages than it loses.** So its
   pull never hands over the game. It only ever chooses a move that's allowed. From a finished
   search, it has a move in any game that isn't over, and **always takes a pull that wins**.
-- **A finished search has tried every move that's allowed**, but for a pull that doesn't pay. No tip
-  is offered ahead of a move that the search values more.
+- **A finished search has tried every first move that's allowed**, though the opponent's leaves out
+  a pull that doesn't pay. No tip is offered ahead of a move that the search values more.
 - **A replay makes a saved game's moves in order**, up to the first that isn't allowed.
 
 These rest on Stet's experimental model of a page.
 
 - The opponent chooses only from a finished search that was set to its level's foresight, and its
-  task makes no move but the chosen one. The advice comes from a finished search set to three turns.
+  task makes no move but the chosen one. That it searched the position on the board, at the level
+  that you picked, is only tested.
+- The advice comes from a finished search that was set to three turns, and to leave out no pull.
 
 The proofs say nothing about a call that panics or never ends, or about what's drawn. Some
 conditions, such as that only an allowed move is played, are checked at run time wherever the
@@ -76,13 +91,18 @@ compiler can't prove them.
   worked out by hand, and with the rules' own answers at four points in each of eight games.
 - **That each grip and strap can be read.** Nothing on the board is drawn over one, at a desktop's
   size or a phone's, and test/legible.py looks for its ink in a picture of one position. The numbers
-  do fade during a pull, and the result is stamped over some of them when a game ends.
+  do fade during a pull, and the result is stamped over some of them for five seconds when a game
+  ends.
 - **The values that the search gives to moves**, and so whether the opponent and the advice are any
   good. A search of three turns is compared with one that doesn't prune. In a position where each
   foresight finds a different move, the levels play those of one, two and four turns.
-- That the computer answers at all, and a tip's sequel and profit.
+- **That a tip which says "wins" or "loses" is right**, whatever the rival does. It's compared with
+  a search of the rules alone, in drawn endgames.
+- That the computer answers at all, that the three tips differ, and a tip's sequel and profit.
 - That a deal has each page once, and that a replay starts from its own deal.
-- Dragging, the keys, Undo, saving, two tabs at once and the layout on a phone.
+- That the keys make each kind of move, and reach all the sums. A held key changes the game just as
+  one press does, and Enter after a move's key makes that move or nothing.
+- Dragging, Undo, saving, two tabs at once and the layout on an upright phone.
 
 The sounds run in the tests, but nobody has listened to them.
 
