@@ -21,16 +21,16 @@ SPEC.md leaves these open. Each says what the page does today.
   thicker than it began, by calling the last pull. In simulated games that needed a lead of ten,
   even players hardly ever finished.
 - **Should there be a draw?** The glue weakens to hurry a game along, but nothing forces it to end.
-  A player who only moved the clamp to and fro held the Supervisor off for 200 turns in 3 deals of
-  59.
+  In 3 deals of 59, a player who only moved the clamp to and fro held the Supervisor off for all of
+  the 200 turns that were tried.
 - **Should the computer call a pull that doesn't pay, to save a game?** It never does, so it can
   lose where an even trade would have got it out. Nor does it expect such a pull from you.
 - **Should there be a Redo, or a way back to the last game?** Undo is final, and so is *New game*,
   which asks first.
 - **Should a player be told of a damaged save?** One that can't be read gives way to a new game, and
   one with a move against the rules goes on from just before it. Neither says so.
-- **Does a phone on its side matter?** It's playable, but the controls leave room for only about six
-  rows at a time.
+- **Does a phone on its side matter?** It's playable, but the controls leave room for only about
+  half of the column at a time.
 
 ## The game
 
