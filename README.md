@@ -13,25 +13,6 @@ Click one of your pages, or your clamp, to see what a move would do before you m
 to move at once. *Directory assistance* searches for the most profitable orderings, and *Rules* has
 a worked example and the keys. The game is kept in the browser.
 
-## Questions for the owner
-
-SPEC.md leaves these open. Each says what the page does today.
-
-- **Should losses count against the ten pages?** They don't, so a book can win at ten all, no
-  thicker than it began, by calling the last pull. In simulated games that needed a lead of ten,
-  even players hardly ever finished.
-- **Should there be a draw?** The glue weakens to hurry a game along, but nothing forces it to end.
-  In 3 deals of 59, a player who only moved the clamp to and fro held the Supervisor off for all of
-  the 200 turns that were tried.
-- **Should the computer call a pull that doesn't pay, to save a game?** It never does, so it can
-  lose where an even trade would have got it out. Nor does it expect such a pull from you.
-- **Should there be a Redo, or a way back to the last game?** Undo is final, and so is *New game*,
-  which asks first.
-- **Should a player be told of a damaged save?** One that can't be read gives way to a new game, and
-  one with a move against the rules goes on from just before it. Neither says so.
-- **Does a phone on its side matter?** It's playable, but the controls leave room for only about
-  half of the column at a time.
-
 ## The game
 
 - Each book starts with ten pages in one column. On your turn you do one of four things.
@@ -46,6 +27,10 @@ SPEC.md leaves these open. Each says what the page does today.
 - **The first book to gain ten pages wins.** That's ten stolen in all, and losses aren't subtracted.
 - **If one pull takes both books to ten**, the higher total wins, and a tie goes to the caller.
 - **A binding bears 40 a page**, and 5 less after every ten turns, down to 10.
+- **There is no draw.** One limit of the game is that nothing yet forces it to end.
+- **The computer calls only a pull that wins or takes more than it loses**, even where an even trade
+  would save it.
+- **There is no Redo**, and no way back from a new game that was started on purpose.
 
 ## What's proved
 
