@@ -1,5 +1,5 @@
-import test_tabs { BoundingBox, BrowserTab, css, open_tab }
-import ./playing { grips, headline, open_game, opening_grips, pick }
+import test_tabs { BoundingBox, BrowserTab, css, open_blank_tab, open_tab }
+import ./playing { grips, headline, open_game, opening_grips, pick, save_game, trainee_moves }
 
 with test_tabs
 
@@ -53,6 +53,91 @@ test "on a phone on its side, a move is tried and made without scrolling" {
   expect_game_in_view(tab, width, height)
   tab.tap("Make this move")
   expect headline(tab) == "White to move"
+}
+
+const sideways_phones: List<(Int, Int)> = [
+  (844, 390), (667, 375), (932, 430), (740, 360), (915, 412),
+]
+
+// A touch screen gets larger buttons and words, which leave less room.
+fn open_screen(has_touch: Bool) -> BrowserTab {
+  tab = open_blank_tab()
+  if has_touch { tab.add_touch_screen() }
+  tab.store(:local, "muted", "true")
+  tab.set_reduced_motion(true)
+  tab.visit("/")
+  tab
+}
+
+// These are a turn or two from a game's end, where the news and the forecast are at their longest.
+table Stage    | turns: Int | keys: Str | headline: Str {
+  waiting      | 35         | ""        | "The Supervisor is counting…"
+  choosing     | 36         | ""        | "Your move"
+  trying_page  | 36         | "down"    | "Tuck"
+  trying_clamp | 36         | "c up"    | "Clamp from"
+  trying_pull  | 36         | "p"       | "Call a pull"
+  pulling      | 36         | "p enter" | "Heave!"
+  ended        | 37         | ""        | "The Yellow Pages win"
+}
+
+fn reach(tab: BrowserTab, stage: Stage) {
+  save_game(tab, trainee_moves(1, stage.turns), rival: :computer(:supervisor))
+  for key in stage.keys.words() { tab.press(key) }
+  expect headline(tab).starts_with(stage.headline)
+}
+
+test "at every stage of a turn, the whole game is in view on a desktop or a phone on its side" {
+  set_time_limit(120s)
+  tab = open_screen(each(false, true))
+  reach(tab, each(Stage.all))
+  for (width, height) in [(1280, 800)] + sideways_phones {
+    tab.resize(width, height)
+    expect_game_in_view(tab, width, height)
+  }
+}
+
+fn widths(tab: BrowserTab, selector: Str) -> List<F64> {
+  tab.bounding_boxes(css(selector)).map(box => box.width)
+}
+
+test "turning a phone on its side leaves its numbers large enough to read" {
+  tab = open_screen(each(false, true))
+  (drawn, written) =
+    ("#board :is(.contact, .strap, .clamp) text", ":is(.scoreboard, .forecast) strong")
+
+  // The least is what a desktop's drawing, which is 708 pixels high, would show at 416.
+  least_drawn = widths(tab, drawn).map(width => width * 416.0 / 708.0)
+  tab.resize(390, 780)
+  least = least_drawn + widths(tab, written)
+
+  for (width, height) in sideways_phones {
+    tab.resize(width, height)
+    for at, shown in widths(tab, drawn) + widths(tab, written) { expect shown >= least[at] }
+  }
+}
+
+test "on a phone on its side, both dialogs can be used" {
+  set_time_limit(120s)
+  tab = open_screen(true)
+  save_game(tab, [:clamp(3)])
+  (width, height) = each((844, 390), (667, 375), (932, 430))
+  tab.resize(width, height)
+  window = BoundingBox { x: 0.0, y: 0.0, width: F64(width), height: F64(height) }
+
+  tab.tap("Rules")
+  expect is_within(tab.bounding_box(css("dialog")), window)
+  expect not tab.overflows_horizontally(css("dialog"))
+  tab.tap("Back to the books")
+
+  tab.tap("New game")
+  dialog = tab.bounding_box(css("dialog"))
+  expect is_within(dialog, window)
+  for box in tab.bounding_boxes(css("dialog :is(h2, label, p, button)")) {
+    expect is_within(box, dialog)
+  }
+
+  for button in ["The Operator", "Start"] { tab.tap(button) }
+  expect headline(tab) == "Your move" and tab.is_disabled("Undo")
 }
 
 test "no run of clicks and keys breaks the page or loses a leaf" {

@@ -7,10 +7,14 @@ import ./opponent
 import ./record { Record, Rival }
 import ./search
 
-pub fn open_game(moves: List<Move>, rival: Rival = :friend, seed: u32 = 1) -> BrowserTab {
-  tab = open_tab("/")
+pub fn save_game(tab: BrowserTab, moves: List<Move>, rival: Rival = :friend, seed: u32 = 1) {
   tab.store(:local, "game", json.encode(Record { seed, moves, rival }))
   tab.reload()
+}
+
+pub fn open_game(moves: List<Move>, rival: Rival = :friend, seed: u32 = 1) -> BrowserTab {
+  tab = open_tab("/")
+  save_game(tab, moves, rival: rival, seed: seed)
   tab
 }
 
