@@ -13,6 +13,10 @@ Click one of your pages, or your clamp, to see what a move would do before you m
 to move at once. *Directory assistance* searches for the most profitable orderings, and *Rules* has
 a worked example and the keys. The game is kept in the browser.
 
+On a phone on its side, which is any window from 540 to 1100 pixels wide and at most 500 high, the
+column fills the height, with the scores and the turn's controls beside it. The rest may need a
+scroll.
+
 ## The game
 
 - Each book starts with ten pages in one column. On your turn you do one of four things.
@@ -87,6 +91,9 @@ compiler can't prove them.
 - That a deal has each page once, and that a replay starts from its own deal.
 - That the keys make each kind of move, and reach all the sums. A held key changes the game just as
   one press does, and Enter after a move's key makes that move or nothing.
+- **That a phone on its side shows the whole game without scrolling**, at six sizes and at each stage
+  of a turn, and that both dialogs can be used. The numbers keep their size down to a height of 360
+  pixels.
 - Dragging, Undo, saving, two tabs at once and the layout on an upright phone.
 
 The sounds run in the tests, but nobody has listened to them.

@@ -3,6 +3,7 @@ main {
   --secondary: var(--rule);
   --muted: var(--rule);
   --muted-foreground: var(--faint);
+  --lamplight: radial-gradient(ellipse at center, #1f3943, var(--desk) 75%);
   --panel-width: 24.5rem;
   --board-height: max(30rem, min(100dvh - 5.75rem, (100vw - var(--panel-width)) * 1.3));
   display: grid;
@@ -29,7 +30,7 @@ header p { margin: 0.2rem 0 0; color: var(--faint); font-size: 0.8rem }
   align-content: center;
   min-height: 100dvh;
   overflow: clip;
-  background: radial-gradient(ellipse at center, #1f3943, var(--desk) 75%);
+  background: var(--lamplight);
 }
 
 .turn { grid-area: turn; padding-inline: 1.25rem }
@@ -53,4 +54,36 @@ header p { margin: 0.2rem 0 0; color: var(--faint); font-size: 0.8rem }
   h1 { font-size: 1.3rem }
   .desk { position: relative; min-height: 0 }
   .turn { position: sticky; bottom: 0; padding: 0 }
+}
+
+/* On a phone on its side, the drawing gets the whole height. The scores and the controls come first
+   beside it, so that only the rest may need a scroll. The other sheets repeat this query. */
+@media (min-width: 540px) and (max-width: 1100px) and (max-height: 500px) {
+  main {
+    --panel-width: min(23rem, 100vw - 17rem);
+    --board-height: max(20rem, 100svh);
+    grid-template:
+      "drawing scores" auto
+      "drawing turn" auto
+      "drawing header" auto
+      "drawing notes" 1fr / minmax(0, 1fr) var(--panel-width);
+  }
+
+  header { padding: 0.5rem 1rem 0 }
+  header p { display: none }
+  h1 { font-size: 1.1rem }
+  .desk { display: contents }
+  .desk > :global(.scoreboard) { grid-area: scores }
+
+  .drawing {
+    grid-area: drawing;
+    position: sticky;
+    top: 0;
+    align-self: start;
+    overflow: clip;
+    background: var(--lamplight);
+  }
+
+  .turn { position: static; padding: 0.4rem 0 0 }
+  .notes { padding-inline: 1rem }
 }

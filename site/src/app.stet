@@ -33,8 +33,10 @@ view Page() {
     </header>
     <div class="desk">
       <Scoreboard game={hand.shown}/>
-      <Board game={hand.shown}/>
-      if hand.shown.winner is some(winner) { <Finale winner={winner}/> }
+      <div class="drawing">
+        <Board game={hand.shown}/>
+        if hand.shown.winner is some(winner) { <Finale winner={winner}/> }
+      </div>
     </div>
     <div class="turn"><Controls on.new_game={@is_starting = true}/></div>
     <div class="notes"><Notes/></div>

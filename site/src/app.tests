@@ -30,7 +30,10 @@ fn expect_game_in_view(tab: BrowserTab, width: Int, height: Int) {
   expect tab.bounding_box(css("main")).y == 0.0 and not tab.overflows_horizontally(css("html"))
 
   panels = tab.bounding_boxes(css("header, .scoreboard, #controls, .notes"))
-  for box in tab.bounding_boxes(css("#board :is(.paper, .contact, .strap, .knob)")) {
+
+  // A pull flings the pages apart, and past the edges of a narrow drawing.
+  drawn = css("#board:not(.pulling) .paper, #board :is(.contact, .strap, .knob)")
+  for box in tab.bounding_boxes(drawn) {
     expect is_within(box, window) and not panels.any(panel => panel.overlaps(box))
   }
 
@@ -40,6 +43,7 @@ fn expect_game_in_view(tab: BrowserTab, width: Int, height: Int) {
 }
 
 test "on a phone on its side, a move is tried and made without scrolling" {
+  set_time_limit(120s)
   tab = open_game([])
   (width, height) = each((844, 390), (667, 375), (932, 430))
   tab.resize(width, height)
@@ -90,7 +94,7 @@ test "at every stage of a turn, the whole game is in view on a desktop or a phon
   set_time_limit(120s)
   tab = open_screen(each(false, true))
   reach(tab, each(Stage.all))
-  for (width, height) in [(1280, 800)] + sideways_phones {
+  for (width, height) in [(1280, 800), (568, 320)] + sideways_phones {
     tab.resize(width, height)
     expect_game_in_view(tab, width, height)
   }

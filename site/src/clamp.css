@@ -8,3 +8,7 @@ text { fill: #101c26; font-size: 11px; font-weight: 800 }
 .movable:hover .knob, .held .knob, .held .outline { stroke: white }
 
 :global(.pulling) :is(.clamp, .pressure) { opacity: 0; transition: opacity 0.1s 0.65s }
+
+@media (min-width: 540px) and (max-width: 1100px) and (max-height: 500px) {
+  text { font-size: 13px }
+}

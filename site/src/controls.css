@@ -26,7 +26,7 @@ button { flex: 1 }
 .news { min-height: 2.7em; color: var(--faint); font-size: 0.85rem; line-height: 1.35 }
 .heave { margin-bottom: 3.5rem; font-size: 3rem; font-style: italic; text-align: center }
 
-@media (max-width: 860px) {
+@media (max-width: 860px), (min-width: 540px) and (max-width: 1100px) and (max-height: 500px) {
   section { gap: 0.3rem; min-height: 10.5rem; padding: 0.5rem 1rem; border-radius: 0 }
   section:has(:global(#confirm)) .news { display: none }
   h2 { font-size: 1.1rem }

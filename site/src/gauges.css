@@ -16,6 +16,6 @@ text { font-size: 12px; font-variant-numeric: tabular-nums }
 .strap.tearing text { fill: white }
 .explained .band { stroke: white; stroke-width: 2 }
 
-@media (max-width: 600px) {
+@media (max-width: 600px), (min-width: 540px) and (max-width: 1100px) and (max-height: 500px) {
   text { font-size: 14.5px }
 }

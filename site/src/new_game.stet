@@ -12,7 +12,7 @@ pub view NewGame(on.close) {
     on.close()
   }
 
-  <dialog.Dialog aria-label="A new game" on.close={on.close()}>
+  <dialog.Dialog class="new-game" aria-label="A new game" on.close={on.close()}>
     <form on.submit={start()}>
       <h2>"Who holds the White Pages?"</h2>
       for level in Level.all {

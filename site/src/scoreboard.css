@@ -31,10 +31,14 @@ small { color: var(--faint); font: 0.8rem var(--font-sans) }
 .glue { display: grid; font-size: 0.9rem; text-align: center }
 .glue strong { color: var(--grip); font-size: 1.2rem }
 
-@media (max-width: 1050px) {
+@media (max-width: 1050px), (min-width: 540px) and (max-width: 1100px) and (max-height: 500px) {
   .scoreboard { gap: 0.5rem; padding: 0.3rem 0.75rem 0 }
   .score p { font-size: 0.9rem }
   .score strong, .glue strong { font-size: 1.05rem }
   .glue, small { font-size: 0.75rem }
   .slots span { max-width: 1rem }
+}
+
+@media (min-width: 540px) and (max-width: 1100px) and (max-height: 500px) {
+  .glue { white-space: normal }
 }
