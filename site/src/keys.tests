@@ -1,6 +1,6 @@
 import test_tabs { BrowserTab, css, wait }
 import ./game { Move }
-import ./playing { grips, headline, open_game, opening_grips, scores }
+import ./playing { grips, headline, hold, open_game, opening_grips, scores }
 
 with test_tabs
 
@@ -59,14 +59,6 @@ fn open_muted(moves: List<Move>) -> BrowserTab {
   tab = open_game(moves)
   tab.store(:local, "muted", "true")
   tab
-}
-
-// The last key of a chord such as "shift+up" repeats, as it does if a finger rests on it.
-fn hold(tab: BrowserTab, chord: Str) {
-  keys = chord.split('+').list()
-  for key in keys { tab.key_down(key) }
-  for _ in 0..10 { tab.key_repeat(keys[keys.size - 1]) }
-  for key in keys.reversed() { tab.key_up(key) }
 }
 
 test "holding U takes back one move, and not the whole game" {

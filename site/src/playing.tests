@@ -38,9 +38,21 @@ pub fn tuck(tab: BrowserTab, heading: Str) {
   tab.click("Make this move")
 }
 
+// The last key of a chord such as "shift+up" repeats, as it does if a finger rests on it.
+pub fn hold(tab: BrowserTab, chord: Str) {
+  keys = chord.split('+').list()
+  for key in keys { tab.key_down(key) }
+  for _ in 0..10 { tab.key_repeat(keys[keys.size - 1]) }
+  for key in keys.reversed() { tab.key_up(key) }
+}
+
 pub fn grips(tab: BrowserTab) -> Text { tab.texts(css(".contact")).join(" ") }
 pub fn headline(tab: BrowserTab) -> Text { tab.texts(css("#controls h2")).join(" ") }
 pub fn forecast(tab: BrowserTab) -> Text { tab.texts(css(".forecast")).join(" ") }
 pub fn scores(tab: BrowserTab) -> Text { tab.texts(css(".score p")).join(", ") }
 
 pub const opening_grips = "12 13 14 5 18 11 12 13 14 16 17 18 19"
+
+// Yellow tucks Florists, and White clamps from Dentists to Florists.
+pub const short_game: List<Move> = [:slide(7, :tuck), :clamp(5)]
+pub const short_grips = "2 3 4 5 27 56 38 11 12 13 14 16 17 18 19"
