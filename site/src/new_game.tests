@@ -1,5 +1,7 @@
+import json
 import test_tabs { BrowserTab, css }
 import ./playing { grips, hold, open_game, opening_grips, short_game, short_grips, trainee_moves }
+import ./record { Record }
 
 with test_tabs
 
@@ -37,4 +39,33 @@ test "with no move made, or after a win, Enter twice starts a game" {
   for _ in 0..2 { tab.press("enter") }
   expect tab.count(css("dialog")) == 0 and tab.is_disabled("Undo")
   expect grips(tab) != before and grips(tab) != opening_grips
+}
+
+// Only Start and Undo are meant to take turns away.
+fn expect_enter_keeps_game(tab: BrowserTab, game: Record) {
+  if tab.count(css("button:focus", text: "Start")) == 1 or tab.is_focused("Undo") { return }
+  for _ in 0..4 { tab.press("enter") }
+  hold(tab, "enter")
+
+  saved = json.decode<Record>(tab.stored(:local, "game") else panic("nothing is saved"))
+  expect saved.seed == game.seed and saved.moves[..game.moves.size] == game.moves
+}
+
+test "wherever else the focus is on the page, Enter keeps every turn of a game that's under way" {
+  set_time_limit(120s)
+  tab = open_game(short_game)
+  tab.focus("Rules")
+  for _ in 0..each(0..8) { tab.press("tab") }
+  expect_enter_keeps_game(tab, Record { moves: short_game })
+}
+
+test "wherever else the focus is in the dialog, Enter keeps a game, however it got under way" {
+  set_time_limit(120s)
+  game = Record { rival: each(Rival.friend, Rival.computer(:trainee)), moves: short_game[..1] }
+  is_begun_elsewhere = each(false, true)
+  tab = open_game(if is_begun_elsewhere { [] } else { game.moves }, rival: game.rival)
+  tab.click("New game")
+  if is_begun_elsewhere { tab.store(:local, "game", json.encode(game)) }
+  for key in each("", "down", "up", "tab", "tab shift+tab", "escape").words() { tab.press(key) }
+  expect_enter_keeps_game(tab, game)
 }
