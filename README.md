@@ -35,6 +35,8 @@ scroll.
 - **The computer calls only a pull that wins or takes more than it loses**, even where an even trade
   would save it.
 - **There is no Redo**, and no way back from a new game that was started on purpose.
+- **Enter alone never ends a game that's under way by starting another.** Once a move has been made,
+  and until a book wins, a new game takes a press of *Start* itself.
 
 ## What's proved
 
@@ -91,6 +93,7 @@ compiler can't prove them.
 - That a deal has each page once, and that a replay starts from its own deal.
 - That the keys make each kind of move, and reach all the sums. A held key changes the game just as
   one press does, and Enter after a move's key makes that move or nothing.
+- **That Enter keeps a game that's under way**, wherever the focus is but on *Start* or *Undo*.
 - **That a phone on its side shows the whole game without scrolling**, at six sizes and at each stage
   of a turn, and that both dialogs can be used. The numbers keep their size down to a height of 360
   pixels.

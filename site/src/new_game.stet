@@ -29,7 +29,7 @@ pub view NewGame(on.close) {
         manner="Take turns on this screen."
         chosen={edit @rival}
       />
-      if session.can_undo and session.position.winner is none {
+      if session.is_under_way {
         <p class="muted">"This ends the game that you're playing."</p>
       }
       <footer>
@@ -41,6 +41,7 @@ pub view NewGame(on.close) {
 }
 
 view Choice(rival: Rival, title: Str, manner: Str, edit chosen: Rival) {
+  // Enter here would send the form, and only Start itself may end a game that's under way.
   <label>
     <input
       type="radio"
@@ -48,6 +49,7 @@ view Choice(rival: Rival, title: Str, manner: Str, edit chosen: Rival) {
       aria-label={title}
       checked={@chosen == rival}
       on.change={@chosen = rival}
+      on.keydown={if event.key == "Enter" and session.is_under_way { event.prevent_default() }}
     />
     {title}
     <small>{manner}</small>

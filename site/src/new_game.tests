@@ -25,7 +25,7 @@ test "Enter on New game, again and again or held, leaves a game that's under way
   expect_short_game(tab)
 
   tab.press_in("New game", "enter")
-  for key in ["tab", "tab"] { tab.press(key) }
+  tab.press_in("Not now", "tab")
   expect tab.is_focused("Start")
   tab.press("enter")
   expect tab.is_disabled("Undo") and grips(tab) != short_grips

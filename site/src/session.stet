@@ -17,6 +17,7 @@ live replay = @current.replay()
 pub live position = @replay.game
 pub live turns = @replay.turns
 pub live can_undo = not @turns.is_empty()
+pub live is_under_way = not @turns.is_empty() and @position.winner is none
 
 var latest_pull: Turn? = none
 
