@@ -1,4 +1,4 @@
-import test_tabs { BoundingBox, BrowserTab, css, open_blank_tab, open_tab }
+import test_tabs { BoundingBox, BrowserTab, css, open_blank_tab, open_tab, role }
 import ./playing { grips, headline, open_game, opening_grips, pick, save_game, trainee_moves }
 
 with test_tabs
@@ -24,9 +24,13 @@ fn is_within(box: BoundingBox, outer: BoundingBox) -> Bool {
     and box.y + box.height <= outer.y + outer.height
 }
 
+fn window_of(width: Int, height: Int) -> BoundingBox {
+  BoundingBox { x: 0.0, y: 0.0, width: F64(width), height: F64(height) }
+}
+
 // The page hasn't scrolled, and all that a player needs for a turn is in the window and uncovered.
 fn expect_game_in_view(tab: BrowserTab, width: Int, height: Int) {
-  window = BoundingBox { x: 0.0, y: 0.0, width: F64(width), height: F64(height) }
+  window = window_of(width, height)
   expect tab.bounding_box(css("main")).y == 0.0 and not tab.overflows_horizontally(css("html"))
 
   panels = tab.bounding_boxes(css("header, .scoreboard, #controls, .notes"))
@@ -84,8 +88,11 @@ table Stage    | turns: Int | keys: Str | headline: Str {
   ended        | 37         | ""        | "The Yellow Pages win"
 }
 
-fn reach(tab: BrowserTab, stage: Stage) {
-  save_game(tab, trainee_moves(1, stage.turns), rival: :computer(:supervisor))
+// A damaged save ends with a move that's never allowed at these stages.
+fn reach(tab: BrowserTab, stage: Stage, is_damaged: Bool = false) {
+  var moves = trainee_moves(1, stage.turns)
+  if is_damaged { moves.push(:slide(0, :withdraw)) }
+  save_game(tab, moves, rival: :computer(:supervisor))
   for key in stage.keys.words() { tab.press(key) }
   expect headline(tab).starts_with(stage.headline)
 }
@@ -97,6 +104,20 @@ test "at every stage of a turn, the whole game is in view on a desktop or a phon
   for (width, height) in [(1280, 800), (568, 320)] + sideways_phones {
     tab.resize(width, height)
     expect_game_in_view(tab, width, height)
+  }
+}
+
+test "the report of a damaged save is on the first screen, and hides nothing of the game" {
+  set_time_limit(120s)
+  tab = open_screen(each(false, true))
+  reach(tab, each(Stage.waiting, Stage.choosing, Stage.trying_page, Stage.ended), is_damaged: true)
+  for (width, height) in [(1280, 800), (360, 740), (390, 780)] + sideways_phones {
+    tab.resize(width, height)
+    expect_game_in_view(tab, width, height)
+    report = tab.bounding_box(role(:alert))
+    expect is_within(report, window_of(width, height))
+    expect not tab.bounding_boxes(css("#board, .scoreboard, #controls, button"))
+      .any(box => box.overlaps(report))
   }
 }
 
@@ -126,7 +147,7 @@ test "on a phone on its side, both dialogs can be used" {
   save_game(tab, [:clamp(3)])
   (width, height) = each((844, 390), (667, 375), (932, 430))
   tab.resize(width, height)
-  window = BoundingBox { x: 0.0, y: 0.0, width: F64(width), height: F64(height) }
+  window = window_of(width, height)
 
   tab.tap("Rules")
   expect is_within(tab.bounding_box(css("dialog")), window)

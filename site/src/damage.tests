@@ -1,6 +1,9 @@
 import test_tabs { BrowserTab, css, open_blank_tab, open_tab, role, wait }
-import ./game { Move }
-import ./playing { grips, headline, open_game, opening_grips, short_game, short_grips, tuck }
+import ./game { Game, Move, game_after }
+import ./playing {
+  grips, headline, open_game, opening_grips, short_game, short_grips, trainee_moves, tuck,
+}
+import ./record { Rival }
 
 with test_tabs
 
@@ -51,4 +54,77 @@ test "the computer's move doesn't clear the report" {
   wait(5s)
   expect headline(tab) == "Your move" and tab.count(css(".history li")) == 2
   expect alerts(tab) == [dropped(2)]
+}
+
+// A move that's against the rules in this position, by each way that there is.
+fn forbidden_moves(game: Game) -> List<Move> {
+  leaves = game.column.leaves
+  rivals = leaves.find_where(leaf => leaf.book != game.to_move) else 0
+  shallow = leaves.find_where(leaf => leaf.book == game.to_move and leaf.depth == 1) else 0
+  moves: List<Move> = [
+    :slide(rivals, :tuck),
+    :slide(shallow, :withdraw),
+    :clamp(game.column.clamps.of(game.to_move)),
+    :pull,
+  ]
+  moves.filter(move => not game.allows(move))
+}
+
+test "at any stage of a game, a save is reported just when it lost a turn, and by that turn" {
+  set_time_limit(120s)
+  sound = trainee_moves(1, each(0, 1, 18, 200))
+  rival = each(Rival.friend, Rival.computer(:trainee))
+  faults = forbidden_moves(game_after(1, sound))
+  (moves, expected) = match faults.get(each(0..=faults.size)) {
+    some(fault) => (sound + [fault, Move.clamp(9)], List.filled(1, dropped(sound.size + 1)))
+    none => (sound, List<Text>())
+  }
+
+  tab = open_game(moves, rival: rival)
+  expect tab.count(css(".history li")) == sound.size and alerts(tab) == expected
+
+  // The computer may answer meanwhile, and save the game again.
+  wait(3s)
+  expect alerts(tab) == expected
+  tab.reload()
+  expect alerts(tab) == expected
+}
+
+test "any save that can't be read is reported, and again after a reload" {
+  tab = open_save(each("", "null", `{"seed":-1}`, `{"moves":[{"clamp":99}]}`, `{"moves":["pu`))
+  expect alerts(tab) == [unreadable]
+  tab.reload()
+  expect alerts(tab) == [unreadable]
+}
+
+type Deed = try_move | read_rules | decline_game | move | undo | start_game
+
+test "only a move, an Undo or a new game clears a report, and then in every tab" {
+  set_time_limit(120s)
+  (tab, report) = match each(0..3) {
+    0 => (open_save("not JSON"), Text(unreadable))
+    1 => (open_game(spoiled_game), dropped(3))
+    else =>
+      (open_game([:slide(7, :tuck), :slide(0, :tuck)], rival: :computer(:trainee)), dropped(2))
+  }
+
+  other = open_tab("/")
+  tab.click("Mute")
+  wait(3s)
+  could_undo = tab.is_enabled("Undo")
+  deed = each(Deed.all)
+  match deed {
+    :try_move => for key in ["down", "escape"] { tab.press(key) }
+    :read_rules => for button in ["Rules", "Back to the books"] { tab.click(button) }
+    :decline_game => for button in ["New game", "Not now"] { tab.click(button) }
+    :move => tuck(tab, "Anvils")
+    :undo => tab.press("u")
+    :start_game => for button in ["New game", "Start"] { tab.click(button) }
+  }
+
+  wait(3s)
+  is_cleared = deed is :move | :start_game or (deed == :undo and could_undo)
+  for shown in [tab, other] {
+    expect alerts(shown) == if is_cleared { [] } else { [report] }
+  }
 }
