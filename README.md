@@ -38,6 +38,15 @@ scroll.
 - **Enter alone never ends a game that's under way by starting another.** Once a move has been made,
   and until a book wins, a new game takes a press of *Start* itself.
 
+## A damaged save
+
+A save that can't be read gives way to a new game, and one with a move against the rules goes on
+from just before that move. The first screen says which, and from what turn, and so does a screen
+reader. The sentence stays until a person makes a move, uses Undo or starts a game. It outlasts the
+computer's move and a reload, and shows in every tab.
+
+Damage that leaves a legal game, such as a lost list of moves, can't be told from a sound save.
+
 ## What's proved
 
 These hold for every position and move.
@@ -64,6 +73,9 @@ These hold for every position and move.
 - **A finished search has tried every first move that's allowed**, though the opponent's leaves out
   a pull that doesn't pay. No tip is offered ahead of a move that the search values more.
 - **A replay makes a saved game's moves in order**, up to the first that isn't allowed.
+- **A replay that leaves out a move reports that move's number.** One that leaves out none reports
+  only a number that the save was already keeping. The computer's move keeps that number in the
+  save, and a person's move clears it.
 
 These rest on Stet's experimental model of a page.
 
@@ -94,6 +106,8 @@ compiler can't prove them.
 - That the keys make each kind of move, and reach all the sums. A held key changes the game just as
   one press does, and Enter after a move's key makes that move or nothing.
 - **That Enter keeps a game that's under way**, wherever the focus is but on *Start* or *Undo*.
+- **That the page shows the sentence for a damaged save**, for no sound one, and over nothing else.
+  So is noticing a save that can't be read, and that Undo or a new game clears the sentence.
 - **That a phone on its side shows the whole game without scrolling**, at six sizes and at each stage
   of a turn, and that both dialogs can be used. The numbers keep their size down to a height of 360
   pixels.
@@ -119,4 +133,5 @@ It uses Stet's look and icons, and the dialog, tabs and shortcuts widgets. These
 - extra/sortable reorders an HTML list freely, while a page here is SVG and moves one step by a rule.
 - extra/data_table has no table to draw. The turns are a list of sentences, and the sums two lines.
 - Tooltips would cover the numbers beside a bundle, so its sums have a fixed place.
-- Toasts go away, while the last move has to stay in view for as long as a player thinks.
+- Toasts go away, while the last move has to stay in view for as long as a player thinks. They also
+  lie over the page, and the sentence for a damaged save may cover nothing.

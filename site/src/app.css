@@ -5,10 +5,12 @@ main {
   --muted-foreground: var(--faint);
   --lamplight: radial-gradient(ellipse at center, #1f3943, var(--desk) 75%);
   --panel-width: 24.5rem;
+  --damage-height: 2.5rem;
   --board-height: max(30rem, min(100dvh - 5.75rem, (100vw - var(--panel-width)) * 1.3));
   display: grid;
   grid-template:
     "desk header" auto
+    "desk report" auto
     "desk turn" auto
     "desk notes" 1fr / minmax(0, 1fr) var(--panel-width);
   min-height: 100dvh;
@@ -33,6 +35,7 @@ header p { margin: 0.2rem 0 0; color: var(--faint); font-size: 0.8rem }
   background: var(--lamplight);
 }
 
+.report { grid-area: report; padding-inline: 1.25rem }
 .turn { grid-area: turn; padding-inline: 1.25rem }
 
 .notes {
@@ -45,13 +48,18 @@ header p { margin: 0.2rem 0 0; color: var(--faint); font-size: 0.8rem }
 
 @media (max-width: 860px) {
   main {
-    --board-height: min(143vw, max(26rem, 100svh - 18rem));
-    grid-template: "header" "desk" "turn" "notes" 1fr / minmax(0, 1fr);
+    --report-room: 0rem;
+    --board-height: calc(min(143vw, max(26rem, 100svh - 18rem)) - var(--report-room));
+    grid-template: "header" "report" "desk" "turn" "notes" 1fr / minmax(0, 1fr);
   }
+
+  /* The drawing makes room for a report, which would otherwise push its foot under the controls. */
+  main:has(:global(.damage)) { --report-room: var(--damage-height) }
 
   header { padding: 0.5rem 1rem }
   header p { display: none }
   h1 { font-size: 1.3rem }
+  .report { padding: 0 }
   .desk { position: relative; min-height: 0 }
   .turn { position: sticky; bottom: 0; padding: 0 }
 }
@@ -63,6 +71,7 @@ header p { margin: 0.2rem 0 0; color: var(--faint); font-size: 0.8rem }
     --panel-width: min(23rem, 100vw - 17rem);
     --board-height: max(20rem, 100svh);
     grid-template:
+      "drawing report" auto
       "drawing scores" auto
       "drawing turn" auto
       "drawing header" auto
@@ -72,6 +81,7 @@ header p { margin: 0.2rem 0 0; color: var(--faint); font-size: 0.8rem }
   header { padding: 0.5rem 1rem 0 }
   header p { display: none }
   h1 { font-size: 1.1rem }
+  .report { padding: 0 }
   .desk { display: contents }
   .desk > :global(.scoreboard) { grid-area: scores }
 

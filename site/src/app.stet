@@ -1,6 +1,7 @@
 import ./advice
 import ./board { Board }
 import ./controls { Controls }
+import ./damage { Damage }
 import ./finale { Finale }
 import ./hand
 import ./help { Help }
@@ -31,6 +32,7 @@ view Page() {
       <p>"A tug-of-war for two phone books. Steal ten pages to win."</p>
       <Toolbar on.new_game={@is_starting = true} on.help={@shows_help = true}/>
     </header>
+    <div class="report"><Damage/></div>
     <div class="desk">
       <Scoreboard game={hand.shown}/>
       <div class="drawing">

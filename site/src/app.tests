@@ -109,16 +109,31 @@ test "at every stage of a turn, the whole game is in view on a desktop or a phon
 
 test "the report of a damaged save is on the first screen, and hides nothing of the game" {
   set_time_limit(120s)
-  tab = open_screen(each(false, true))
+  has_touch = each(false, true)
+  tab = open_screen(has_touch)
   reach(tab, each(Stage.waiting, Stage.choosing, Stage.trying_page, Stage.ended), is_damaged: true)
   for (width, height) in [(1280, 800), (360, 740), (390, 780)] + sideways_phones {
     tab.resize(width, height)
-    expect_game_in_view(tab, width, height)
+
+    // Upright, a touch screen's tallest controls reach the last page even without a report.
+    if width > height or not has_touch { expect_game_in_view(tab, width, height) }
     report = tab.bounding_box(role(:alert))
     expect is_within(report, window_of(width, height))
     expect not tab.bounding_boxes(css("#board, .scoreboard, #controls, button"))
       .any(box => box.overlaps(report))
   }
+}
+
+test "on an upright phone, a report pushes neither the drawing's foot nor the controls down" {
+  tab = open_screen(true)
+  (width, height) = each((360, 740), (390, 780), (375, 667))
+  tab.resize(width, height)
+  feet = [false, true].map(is_damaged => {
+    reach(tab, :choosing, is_damaged: is_damaged)
+    tab.bounding_boxes(css("#board, #controls")).map(box => (box.y + box.height).round())
+  })
+
+  expect feet[0] == feet[1]
 }
 
 fn widths(tab: BrowserTab, selector: Str) -> List<F64> {

@@ -32,6 +32,14 @@ test "a save that can't be read is reported until a move is made" {
   expect alerts(tab) == []
 }
 
+test "a move clears the report even if it can't be saved" {
+  tab = if each(true, false) { open_save("not JSON") } else { open_game(spoiled_game) }
+  tab.set_storage_full(true)
+  expect tab.has_text(css("main"), "Your saved game")
+  tuck(tab, "Anvils")
+  expect not tab.has_text(css("main"), "Your saved game")
+}
+
 test "a first visit or a sound save reports nothing" {
   tab = if each(true, false) { open_tab("/") } else { open_game(short_game) }
   expect alerts(tab) == [] and not tab.has_text(css("main"), "saved game")

@@ -10,7 +10,16 @@ import ./opponent { Level }
 pub type Rival = computer(level: Level) | friend
 pub Rival is Json
 
-pub data Record { seed: u32 = 1, rival: Rival = :computer(:trainee), moves: List<Move> = [] }
+pub data Record {
+  seed: u32 = 1,
+  rival: Rival = :computer(:trainee),
+  moves: List<Move> = [],
+
+  // The computer's move replaces any damaged ones, so this keeps the number of the first of them
+  // until a person has moved on.
+  dropped_turn: Int? = none,
+}
+
 pub Record is Json
 
 // A move, and the position that it was made in.
@@ -21,13 +30,18 @@ pub fn Turn.slid_leaf(self) -> Int? {
   if @move is :slide(row, _) { @before.column.leaves[row].id } else { none }
 }
 
-pub data Replay { turns: List<Turn>, game: Game }
+// `dropped_turn` is the turn to report as damaged, counting from 1.
+pub data Replay { turns: List<Turn>, game: Game, dropped_turn: Int? }
 
 // A replay stops at the first move that isn't allowed.
 pub fn Record.replay(self) -> Replay {
   spec made = result.turns
   claim made.size <= @moves.size and every at, turn in made { turn.move == @moves[at] }
   claim made.size == @moves.size or not result.game.allows(@moves[made.size])
+
+  // No move is left out without a report, and a sound record gets none.
+  claim if made.size < @moves.size { result.dropped_turn == some(made.size + 1) }
+  claim if made.size == @moves.size { result.dropped_turn == @dropped_turn }
 
   // Each position follows from the one before it.
   claim result.game.turns_taken == made.size
@@ -42,11 +56,26 @@ pub fn Record.replay(self) -> Replay {
     game = game.after(move)
   }
 
-  Replay { turns, game }
+  dropped_turn: Int? = if turns.size < @moves.size { turns.size + 1 } else { @dropped_turn }
+  Replay { turns, game, dropped_turn }
 }
 
 pub fn Record.followed_by(self, move: Move) -> Record {
-  Record { ..self, moves: @replay().turns.map(turn => turn.move) + [move] }
+  // The computer's move keeps a report of damage, and a person's clears it.
+  spec before = @replay()
+  spec is_computers = before.game.to_move == :white and @rival != :friend
+  claim result.dropped_turn == if is_computers { before.dropped_turn } else { none }
+
+  replay = @replay()
+  Record {
+    ..self,
+    moves: replay.turns.map(turn => turn.move) + [move],
+    dropped_turn: if @computer_for(replay.game.to_move) is none {
+      none
+    } else {
+      replay.dropped_turn
+    },
+  }
 }
 
 // This is none if a person plays the book.
@@ -57,5 +86,5 @@ pub fn Record.computer_for(self, book: Book) -> Level? {
 // Takes back a person's last move, if there is one, along with the computer's answer to it.
 pub fn Record.undone(self) -> Record? {
   last = try @replay().turns.find_last_where(turn => @computer_for(turn.before.to_move) is none)
-  Record { ..self, moves: @moves[..last] }
+  Record { ..self, moves: @moves[..last], dropped_turn: none }
 }

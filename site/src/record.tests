@@ -32,3 +32,10 @@ test "a replay starts from its own seed's deal" (seed: u32) {
 test "a record reads back as it was saved" (record: Record) {
   expect json.try_decode<Record>(json.encode(record)) == record
 }
+
+test "a sound save is read and written with no field for damage" {
+  text = `{"seed":7,"rival":"friend","moves":[{"clamp":0},{"clamp":2}]}`
+  record = json.decode<Record>(text)
+  expect record.replay().turns.size == 2 and record.replay().dropped_turn is none
+  expect json.encode(record) == text
+}

@@ -19,6 +19,11 @@ pub live turns = @replay.turns
 pub live can_undo = not @turns.is_empty()
 pub live is_under_way = not @turns.is_empty() and @position.winner is none
 
+// What was wrong with the save, until a person moves, takes a move back or starts a game. If the
+// storage is full, its unreadable text outlasts those, but the slot has a game of its own by then.
+pub live is_unreadable = @saved.is_unreadable and @saved.found is none
+pub live dropped_turn = @replay.dropped_turn
+
 var latest_pull: Turn? = none
 
 // While a pull plays out on the screen, this is the position that it was called in. It lapses if
