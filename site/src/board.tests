@@ -1,6 +1,6 @@
 import test_tabs { BrowserTab, css, open_tab, wait }
 import ./game { Move, game_after }
-import ./playing { open_game, pick, trainee_moves }
+import ./playing { grips, open_game, pick, trainee_moves }
 
 with test_tabs
 
@@ -95,6 +95,15 @@ test "nothing is drawn over a grip or a strap's numbers" {
     expect box.y >= 0.0 and box.y + box.height <= F64(height)
     expect box.height >= 9.0 and not box.overlaps(controls)
   }
+}
+
+test "a contact's teeth leave both clamps' numbers whole" {
+  tab = open_game([
+    :clamp(0), :slide(2, :tuck), :slide(0, :tuck), :slide(3, :tuck), :slide(2, :tuck), :clamp(0),
+  ])
+  expect grips(tab) == "66 92 8 5 8 11 12 13 14 16 17 18 19"
+  expect tab.texts(css("#board .clamp text")) == ["+10", "+10"]
+  expect covered_texts(tab, "#board", ":is(.contact, .clamp) text") == []
 }
 
 test "once the page has settled, nothing on the desk covers a number at any stage of a game" {
