@@ -9,8 +9,8 @@ import subprocess
 import sys
 import zlib
 
-# This position has 13 contacts and 14 straps, of both books, and three of the straps are red.
-NUMBER_COUNT = 13 + 14
+# This position has 13 contacts, 14 straps, of both books, and 2 clamps. Three straps are red.
+NUMBER_COUNT = 13 + 14 + 2
 STEPS = "; ".join([
     "tab = open_game([:clamp(16)])",
     "tab.resize(1280, 800)",

@@ -76,7 +76,7 @@ fn covered_texts(tab: BrowserTab, drawing: Str, texts: Str) -> List<Text> {
   covered
 }
 
-const numbers = ":is(.contact, .strap) text"
+const numbers = ":is(.contact, .strap, .clamp) text"
 
 // These leave deep pages under both clamps, with grips of three digits.
 const crowding: List<Move> = [
@@ -90,7 +90,7 @@ test "nothing is drawn over a grip or a strap's numbers" {
   expect covered_texts(tab, "#board", numbers) == []
 
   controls = tab.bounding_box(css("#controls"))
-  for box in tab.bounding_boxes(css("#board {numbers}")) {
+  for box in tab.bounding_boxes(css("#board :is(.contact, .strap) text")) {
     expect box.x >= 0.0 and box.x + box.width <= F64(width)
     expect box.y >= 0.0 and box.y + box.height <= F64(height)
     expect box.height >= 9.0 and not box.overlaps(controls)
@@ -104,6 +104,36 @@ test "a contact's teeth leave both clamps' numbers whole" {
   expect grips(tab) == "66 92 8 5 8 11 12 13 14 16 17 18 19"
   expect tab.texts(css("#board .clamp text")) == ["+10", "+10"]
   expect covered_texts(tab, "#board", ":is(.contact, .clamp) text") == []
+}
+
+// Each turn tucks the highest page that can go deeper, so forty leave every page at its deepest.
+fn tucks(turns: Int) -> List<Move> {
+  var game = game_after(1, []), moves = List<Move>()
+  for _ in 0..turns {
+    row = game.column.leaves.find_where(leaf => leaf.book == game.to_move and leaf.depth < 3)
+    move = Move.slide(row else panic("no page can go deeper"), :tuck)
+    game = game.after(move)
+    moves.push(move)
+  }
+
+  moves
+}
+
+test "nothing is drawn over a word or a number, wherever either clamp is among the deepest pages" {
+  set_time_limit(120s)
+  tab = open_game(tucks(40) + each(List<Move>(), List.filled(1, Move.clamp(0))))
+  (width, height) = each((1280, 800), (360, 740), (667, 375))
+  tab.resize(width, height)
+  tab.set_reduced_motion(true)
+  tab.press("c")
+  for _ in 0..6 { tab.press("up") }
+  expect tab.is_disabled("Raise")
+  for _ in 0..=16 {
+    expect covered_texts(tab, "#board", "text") == []
+    tab.press("down")
+  }
+
+  expect tab.is_disabled("Lower")
 }
 
 test "once the page has settled, nothing on the desk covers a number at any stage of a game" {
