@@ -92,10 +92,10 @@ compiler can't prove them.
 
 - **All that the page shows.** Page tests compare the numbers, lists and positions with answers
   worked out by hand, and with the rules' own answers at four points in each of eight games.
-- **That each grip and strap can be read.** Nothing on the board is drawn over one, at a desktop's
-  size or a phone's, and test/legible.py looks for its ink in a picture of one position. The numbers
-  do fade during a pull, and the result is stamped over some of them for five seconds when a game
-  ends.
+- **That each grip, strap and clamp's number can be read.** Nothing on the board is drawn over one,
+  on a desktop or a phone held either way, and test/legible.py looks for its ink in a picture of one
+  position. The numbers do fade during a pull, and the result is stamped over some of them for five
+  seconds when a game ends.
 - **The values that the search gives to moves**, and so whether the opponent and the advice are any
   good. A search of three turns is compared with one that doesn't prune. In a position where each
   foresight finds a different move, the levels play those of one, two and four turns.

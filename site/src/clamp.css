@@ -3,7 +3,7 @@
 .outline { stroke: var(--panel); stroke-width: 12 }
 .frame { stroke: var(--cover); stroke-width: 7 }
 .knob { fill: var(--cover); stroke: var(--panel); stroke-width: 2.5 }
-text { fill: #101c26; font-size: 11px; font-weight: 800 }
+text { fill: black; font-size: 11px; font-weight: 800 }
 .pressure { fill: var(--grip); opacity: 0.13 }
 .movable:hover .knob, .held .knob, .held .outline { stroke: white }
 

@@ -7,6 +7,9 @@ const frame_x = 79.0
 const jaw_length = 52.0
 const opening = F64(clamp_span) * layout.row_height
 
+// The knob's number has to clear the longest row of teeth, and the knob has to clear the headings.
+const knob_x = 82.0
+
 pub view Clamp(book: Book, row: ClampRow, ...g) {
   side = layout.side_of(book)
   frame = "M{frame_x - jaw_length} 0 H{frame_x} V{opening} h{-jaw_length}"
@@ -21,8 +24,8 @@ pub view Clamp(book: Book, row: ClampRow, ...g) {
       <path class="outline" d={frame}/>
       <path class="frame" d={frame}/>
     </g>
-    <circle class="knob" cx={side * (frame_x - 3.0)} cy={opening / 2.0} r="16"/>
-    <text x={side * (frame_x - 3.0)} y={opening / 2.0}>"+{clamp_weight}"</text>
+    <circle class="knob" cx={side * knob_x} cy={opening / 2.0} r="16"/>
+    <text x={side * knob_x} y={opening / 2.0}>"+{clamp_weight}"</text>
   </g>
 }
 
