@@ -106,11 +106,12 @@ compiler can't prove them.
 - That the keys make each kind of move, and reach all the sums. A held key changes the game just as
   one press does, and Enter after a move's key makes that move or nothing.
 - **That Enter keeps a game that's under way**, wherever the focus is but on *Start* or *Undo*.
-- **That the page shows the sentence for a damaged save**, for no sound one, and over nothing else.
-  So is noticing a save that can't be read, and that Undo or a new game clears the sentence.
-- **That a phone on its side shows the whole game without scrolling**, at six sizes and at each stage
-  of a turn, and that both dialogs can be used. The numbers keep their size down to a height of 360
-  pixels.
+- **That the page shows the sentence for a damaged or unreadable save**, and for no sound one. It
+  covers nothing, and Undo or a new game clears it. It's marked as an alert, but nobody has tried it
+  with a screen reader.
+- **That a phone on its side shows the whole game without scrolling**, at six sizes and at each
+  stage of a turn, and that both dialogs can be used. Down to a height of 360 pixels, each number on
+  the board is at least 58% of its size in a window of 1280 by 800.
 - Dragging, Undo, saving, two tabs at once and the layout on an upright phone.
 
 The sounds run in the tests, but nobody has listened to them.

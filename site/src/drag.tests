@@ -59,9 +59,10 @@ test "a drag that strays off the board waits to be confirmed" {
   expect headline(tab) == "Tuck Florists under Patel"
 }
 
-test "on a phone, a finger drags a clamp up and a page sideways" {
+test "on a phone held either way, a finger drags a clamp up and a page sideways" {
   tab = open_game([])
-  tab.resize(390, 700)
+  (width, height) = each((390, 700), (667, 375))
+  tab.resize(width, height)
   board = css("#board")
   tab.finger_down(board, -79.0, layout.seam_y(8))
   tab.finger_move(board, -79.0, layout.seam_y(5))
