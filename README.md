@@ -31,7 +31,24 @@ scroll.
 - **The first book to gain ten pages wins.** That's ten stolen in all, and losses aren't subtracted.
 - **If one pull takes both books to ten**, the higher total wins, and a tie goes to the caller.
 - **A binding bears 40 a page**, and 5 less after every ten turns, down to 10.
-- **There is no draw.** One limit of the game is that nothing yet forces it to end.
+- **The snap.** When ten turns in a row pass without a page changing books, the rope snaps taut
+  straight after the tenth move. A pull or a snap restarts the count, so a pull on the tenth turn
+  brings no snap.
+  - The two pages at the contact with the highest grip trade books, whatever the glue. Of equal
+    grips, the lowest in the column is taken.
+  - They keep their rows and go to the first depth. Each book gains one page, which can win the
+    game. Ten all goes to the book that just moved.
+- **The riffle.** When a pull or a snap leaves fewer than five contacts, and no winner, the books are
+  riffled together at once. Nothing else brings a riffle.
+  - From the top, the books lay one page each in turn, starting with the book that has the top page.
+    Each keeps its order, and the thicker book's spare pages lie at the foot.
+  - Every page goes to the first depth. Clamps keep their rows, and scores stay.
+  - The glue bears 40 again, and its timetable starts over from the next turn.
+- **Neither is a move, and neither takes a turn.** Undo takes back a turn with its snap and riffle.
+- **There is no draw**, and every game has a winner by turn 190.
+- **A game that was saved before the snap and the riffle plays on without them**, also after Undo or
+  a reload, so nothing forces it to end. It says "Old rules: no snap" in place of the count. Every
+  new game has both, and so does a first visit.
 - **The computer calls only a pull that wins or takes more than it loses**, even where an even trade
   would save it.
 - **There is no Redo**, and no way back from a new game that was started on purpose.
