@@ -1,7 +1,8 @@
-import test_tabs { BrowserTab, css, open_blank_tab, open_tab, role, wait }
+import test_tabs { BrowserTab, css, open_tab, role, wait }
 import ./game { Game, Move, game_after }
 import ./playing {
-  grips, headline, open_game, opening_grips, short_game, short_grips, trainee_moves, tuck,
+  grips, headline, open_game, open_save, opening_grips, short_game, short_grips, trainee_moves,
+  tuck,
 }
 import ./record { Rival }
 
@@ -15,13 +16,6 @@ fn dropped(turn: Int) -> Text {
 
 // A screen reader announces these as they appear.
 fn alerts(tab: BrowserTab) -> List<Text> { tab.texts(role(:alert)) }
-
-fn open_save(text: Str) -> BrowserTab {
-  tab = open_blank_tab()
-  tab.store(:local, "game", text)
-  tab.visit("/")
-  tab
-}
 
 test "a save that can't be read is reported until a move is made" {
   tab = open_save("not JSON")

@@ -1,21 +1,21 @@
 // Riffles two new books together.
 import random
 import ./column { Book, Both, Column, Leaf, leaf_count, leaves_per_book }
-import ./game { Game }
+import ./game { Game, Rules }
 
 // Fewer bundles than this make a slow opening.
 const fewest_bundles = 13
 
 // The same seed always gives the same opening.
-pub fn deal(seed: u32) -> Game {
-  claim result.turns_taken == 0 and result.winner is none
+pub fn deal(seed: u32, rules: Rules = :revised) -> Game {
+  claim result.turns_taken == 0 and result.winner is none and result.rules == rules
   claim every bundle in result.bundles() { not bundle.tears() }
 
   var books = List.filled_by(leaf_count, row => Book.all[row % 2])
   var rng = random.new(seed)
   loop {
     rng.shuffle(edit books)
-    game = Game(Column(numbered(books), Both { yellow: 6, white: 1 }))
+    game = Game(Column(numbered(books), Both { yellow: 6, white: 1 }), rules)
     if is_fair(game) { return game }
   }
 }

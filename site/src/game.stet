@@ -20,11 +20,16 @@ pub const turns_per_glue_step = 10
 pub type Move = slide(row: Row, slide: Slide) | clamp(row: ClampRow) | pull
 pub Move is Json
 
+// The revised rules add the snap and the riffle. A game keeps the rules that it began with.
+pub type Rules = original | revised
+pub Rules is Json
+
 // What a pull would do, for one of the books.
 pub data Tally { takes: Int, loses: Int }
 
 pub type Game {
   pub readonly column: Column,
+  pub readonly rules: Rules = :revised,
   pub readonly to_move: Book = :yellow,
   pub readonly turns_taken: Size = 0,
   pub readonly gained: Both<Int> = Both { yellow: 0, white: 0 },
@@ -38,12 +43,12 @@ pub type Game {
 
 fn size_of(column: Column, book: Book) -> Int { column.leaves.count(leaf => leaf.book == book) }
 
-pub fn Game.new(take column: Column) -> Game {
+pub fn Game.new(take column: Column, rules: Rules) -> Game {
   require size_of(column, :yellow) == leaves_per_book
   claim result.column == column and result.to_move == :yellow and result.turns_taken == 0
-  claim result.gained.yellow == 0 and result.gained.white == 0
+  claim result.gained.yellow == 0 and result.gained.white == 0 and result.rules == rules
 
-  Game { column }
+  Game { column, rules }
 }
 
 pub fn Game.glue(self) -> Glue {
@@ -98,7 +103,7 @@ pub fn Game.after(self, move: Move) -> Game {
 
   // Every move takes one turn, even a pull.
   claim result.to_move != @to_move
-  claim result.turns_taken == @turns_taken + 1
+  claim result.turns_taken == @turns_taken + 1 and result.rules == @rules
 
   // Pages of one book never pass through each other, and none is ever made or lost.
   claim move == :pull or every book: Book { order_of(now, book) == order_of(before, book) }
@@ -145,7 +150,14 @@ pub fn Game.after(self, move: Move) -> Game {
   }
 
   winner = winner_of(gained, @to_move)
-  Game { column, gained, winner, to_move: @to_move.rival(), turns_taken: @turns_taken + 1 }
+  Game {
+    column,
+    rules: @rules,
+    gained,
+    winner,
+    to_move: @to_move.rival(),
+    turns_taken: @turns_taken + 1,
+  }
 }
 
 // One pull can bring both books to ten. The higher total then wins, and a tie goes to the caller.

@@ -1,27 +1,38 @@
 // Steps that the page tests share. A first visit deals yywywyyywwwywywwywyw.
 import json
-import test_tabs { BrowserTab, css, open_tab }
+import test_tabs { BrowserTab, css, open_blank_tab, open_tab }
 import ./deal { deal }
-import ./game { Move }
+import ./game { Move, Rules }
 import ./opponent
 import ./record { Record, Rival }
 import ./search
 
-pub fn save_game(tab: BrowserTab, moves: List<Move>, rival: Rival = :friend, seed: u32 = 1) {
-  tab.store(:local, "game", json.encode(Record { seed, moves, rival }))
+pub fn save_game(
+  tab: BrowserTab,
+  moves: List<Move>,
+  rival: Rival = :friend,
+  seed: u32 = 1,
+  rules: Rules = :revised,
+) {
+  tab.store(:local, "game", json.encode(Record { seed, moves, rival, rules }))
   tab.reload()
 }
 
-pub fn open_game(moves: List<Move>, rival: Rival = :friend, seed: u32 = 1) -> BrowserTab {
+pub fn open_game(
+  moves: List<Move>,
+  rival: Rival = :friend,
+  seed: u32 = 1,
+  rules: Rules = :revised,
+) -> BrowserTab {
   tab = open_tab("/")
-  save_game(tab, moves, rival: rival, seed: seed)
+  save_game(tab, moves, rival: rival, seed: seed, rules: rules)
   tab
 }
 
 // The first turns of a game between two trainees, or all of it if it ends sooner. Some tests pick a
 // seed for how its game goes, and may need another if the trainee is tuned.
-pub fn trainee_moves(seed: u32, turns: Int) -> List<Move> {
-  var game = deal(seed), moves = List<Move>()
+pub fn trainee_moves(seed: u32, turns: Int, rules: Rules = :revised) -> List<Move> {
+  var game = deal(seed, rules: rules), moves = List<Move>()
   for _ in 0..turns {
     move = opponent.choose(search.finished(game, 1, pulls: :paying), :trainee, seed) else break
     game = game.after(move)
@@ -29,6 +40,13 @@ pub fn trainee_moves(seed: u32, turns: Int) -> List<Move> {
   }
 
   moves
+}
+
+pub fn open_save(text: Str) -> BrowserTab {
+  tab = open_blank_tab()
+  tab.store(:local, "game", text)
+  tab.visit("/")
+  tab
 }
 
 pub fn pick(tab: BrowserTab, heading: Str) { tab.click(css(".heading", text: heading)) }

@@ -3,7 +3,7 @@
 import json { Json }
 import ./column { Book }
 import ./deal { deal }
-import ./game { Game, Move }
+import ./game { Game, Move, Rules }
 import ./opponent { Level }
 
 // Who plays the White Pages.
@@ -14,6 +14,9 @@ pub data Record {
   seed: u32 = 1,
   rival: Rival = :computer(:trainee),
   moves: List<Move> = [],
+
+  // A save from before the rules were revised has no such field, so a new game has to give it.
+  rules: Rules = :original,
 
   // The computer's move replaces any damaged ones, so this keeps the number of the first of them
   // until a person has moved on.
@@ -44,12 +47,12 @@ pub fn Record.replay(self) -> Replay {
   claim if made.size == @moves.size { result.dropped_turn == @dropped_turn }
 
   // Each position follows from the one before it.
-  claim result.game.turns_taken == made.size
+  claim result.game.turns_taken == made.size and result.game.rules == @rules
   claim every at, turn in made {
     turn.before.after(turn.move) == (made.get(at + 1)?.before else result.game)
   }
 
-  var game = deal(@seed), turns = List<Turn>()
+  var game = deal(@seed, rules: @rules), turns = List<Turn>()
   for move in @moves {
     if not game.allows(move) { break }
     turns.push(Turn { before: game, move })

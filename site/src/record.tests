@@ -14,19 +14,21 @@ test "Undo goes back to just before a person's last move" {
   expect left_by_undo(:computer(:operator)) == [none, 0, 0, 2, 2]
 }
 
-test "a move and its Undo keep the deal, the rival and the earlier moves" (
+test "a move and its Undo keep the deal, the rival, the rules and the earlier moves" (
   seed: u32,
   rival: Rival,
+  rules: Rules,
 ) {
-  record = Record { seed, rival, moves: four_clamps }
+  record = Record { seed, rival, rules, moves: four_clamps }
   later = record.followed_by(:clamp(9))
-  expect later == Record { seed, rival, moves: four_clamps + [Move.clamp(9)] }
+  expect later == Record { seed, rival, rules, moves: four_clamps + [Move.clamp(9)] }
   expect later.undone() == record
 }
 
-test "a replay starts from its own seed's deal" (seed: u32) {
-  expect Record { seed }.replay().game == deal(seed)
-  expect Record { seed, moves: four_clamps }.replay().turns[0].before == deal(seed)
+test "a replay starts from its own seed's deal" (seed: u32, rules: Rules) {
+  expect Record { seed, rules }.replay().game == deal(seed, rules: rules)
+  expect Record { seed, rules, moves: four_clamps }.replay().turns[0].before
+    == deal(seed, rules: rules)
 }
 
 test "a record reads back as it was saved" (record: Record) {
@@ -34,7 +36,7 @@ test "a record reads back as it was saved" (record: Record) {
 }
 
 test "a sound save is read and written with no field for damage" {
-  text = `{"seed":7,"rival":"friend","moves":[{"clamp":0},{"clamp":2}]}`
+  text = `{"seed":7,"rival":"friend","moves":[{"clamp":0},{"clamp":2}],"rules":"revised"}`
   record = json.decode<Record>(text)
   expect record.replay().turns.size == 2 and record.replay().dropped_turn is none
   expect json.encode(record) == text

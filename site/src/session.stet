@@ -10,7 +10,7 @@ import ./thinking { think }
 const courtesy = 800ms
 const pull_time = 1600ms
 
-live saved = storage.slot("game", Record {})
+live saved = storage.slot("game", Record { rules: :revised })
 pub live current = @saved.value
 
 live replay = @current.replay()
@@ -78,5 +78,5 @@ pub fn undo() {
 }
 
 pub fn start(rival: Rival) {
-  @saved.set(Record { seed: u32(Random.below(u32.max_value())), rival })
+  @saved.set(Record { seed: u32(Random.below(u32.max_value())), rival, rules: :revised })
 }

@@ -1,8 +1,10 @@
 import json
-import test_tabs { css, open_tab, wait }
-import ./game { Move, game_after }
+import test_tabs { BrowserTab, css, open_tab, wait }
+import ./game { Move, Rules, game_after }
 import ./opponent { Level }
-import ./playing { forecast, grips, headline, open_game, opening_grips, pick, scores, tuck }
+import ./playing {
+  forecast, grips, headline, open_game, open_save, opening_grips, pick, scores, tuck,
+}
 import ./search
 
 with test_tabs
@@ -143,6 +145,26 @@ test "each level plays the move that its own foresight finds" {
 
   tab = open_game(moves, rival: :computer(level))
   wait(5s)
-  answered = Record { rival: :computer(level), moves: moves + [expected] }
+  answered = Record { rival: :computer(level), moves: moves + [expected], rules: :revised }
   expect tab.stored(:local, "game") == json.encode(answered)
+}
+
+fn saved_rules(tab: BrowserTab) -> Rules {
+  json.decode<Record>(tab.stored(:local, "game") else panic("nothing is saved")).rules
+}
+
+test "a first visit has the revised rules, and so does the game that replaces an unreadable save" {
+  tab = if each(true, false) { open_tab("/") } else { open_save("not JSON") }
+  tuck(tab, "Anvils")
+  expect saved_rules(tab) == :revised
+}
+
+test "a save that names no rules keeps the original ones, until a new game" {
+  tab = open_save(`{"seed":1,"rival":"friend","moves":[{"clamp":0}]}`)
+  tab.click("Undo")
+  tab.reload()
+  tuck(tab, "Anvils")
+  expect saved_rules(tab) == :original
+  for button in ["New game", "Start"] { tab.click(button) }
+  expect saved_rules(tab) == :revised
 }
