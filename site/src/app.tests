@@ -90,9 +90,9 @@ table Stage    | turns: Int | keys: Str | headline: Str {
 
 // A damaged save ends with a move that's never allowed at these stages.
 fn reach(tab: BrowserTab, stage: Stage, is_damaged: Bool = false) {
-  var moves = trainee_moves(1, stage.turns)
+  var moves = trainee_moves(1, stage.turns, rules: :original)
   if is_damaged { moves.push(:slide(0, :withdraw)) }
-  save_game(tab, moves, rival: :computer(:supervisor))
+  save_game(tab, moves, rival: :computer(:supervisor), rules: :original)
   for key in stage.keys.words() { tab.press(key) }
   expect headline(tab).starts_with(stage.headline)
 }

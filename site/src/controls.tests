@@ -126,17 +126,17 @@ test "the ending names the winner, and gives the score from its side" {
       "They gained 10 pages to 10, and a tie goes to the book that called the pull.",
     ),
   )
-  tab = open_game(trainee_moves(seed, 200), seed: seed)
+  tab = open_game(trainee_moves(seed, 200, rules: :original), seed: seed, rules: :original)
   expect headline(tab) == "The {title} Pages win" and tab.texts(css(".prompt")) == [detail]
   expect tab.texts(css(".stamp strong")) == ["{title} wins"]
   expect tab.has_text(css(".news"), "{title} pulled")
 }
 
 test "the forecast warns of a pull that would hand over the game" {
-  moves = trainee_moves(3, 200)
-  turns = Record { seed: 3, moves }.replay().turns
+  moves = trainee_moves(3, 200, rules: :original)
+  turns = Record { seed: 3, moves, rules: :original }.replay().turns
   at = turns.find_where(turn => hands_over(turn.before)) else panic("this game has no such pull")
-  tab = open_game(moves[..at], seed: 3)
+  tab = open_game(moves[..at], seed: 3, rules: :original)
   rival = if at % 2 == 0 { "White" } else { "Yellow" }
   expect forecast(tab).ends_with(", and {rival} would win")
   expect tab.is_enabled("Call a pull") and tab.count(css("#controls .primary")) == 0

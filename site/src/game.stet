@@ -4,6 +4,7 @@ import ./column {
   Book, Both, ClampRow, Column, Row, Slide, is_slid, leaf_count, leaves_per_book, order_of,
 }
 import ./grip { Bundle, Glue }
+import ./snap
 
 pub const pages_to_win = 10
 
@@ -16,6 +17,9 @@ pub const fresh_glue = 40
 pub const dry_glue = 10
 pub const glue_step = 5
 pub const turns_per_glue_step = 10
+
+// The rope snaps once this many turns in a row have passed without a page changing books.
+pub const turns_per_snap = 10
 
 pub type Move = slide(row: Row, slide: Slide) | clamp(row: ClampRow) | pull
 pub Move is Json
@@ -32,12 +36,16 @@ pub type Game {
   pub readonly rules: Rules = :revised,
   pub readonly to_move: Book = :yellow,
   pub readonly turns_taken: Size = 0,
+
+  // The turns since a page last changed books.
+  pub readonly quiet_turns: Size = 0,
   pub readonly gained: Both<Int> = Both { yellow: 0, white: 0 },
   pub readonly winner: Book? = none,
 }
   // Each page that one book has gained is one that the other has lost.
   claim size_of(@column, :yellow) == leaves_per_book + @gained.yellow - @gained.white
   claim size_of(@column, :white) == leaves_per_book + @gained.white - @gained.yellow
+  claim @gained.yellow >= 0 and @gained.white >= 0
   claim (@winner is none) == (@gained.yellow < pages_to_win and @gained.white < pages_to_win)
   claim if @winner is some(book) { @gained.of(book) >= @gained.of(book.rival()) }
 
@@ -46,6 +54,7 @@ fn size_of(column: Column, book: Book) -> Int { column.leaves.count(leaf => leaf
 pub fn Game.new(take column: Column, rules: Rules) -> Game {
   require size_of(column, :yellow) == leaves_per_book
   claim result.column == column and result.to_move == :yellow and result.turns_taken == 0
+  claim result.quiet_turns == 0
   claim result.gained.yellow == 0 and result.gained.white == 0 and result.rules == rules
 
   Game { column, rules }
@@ -64,6 +73,14 @@ pub fn Game.turns_until_glue_dries(self) -> Int? {
 
   if @glue() == dry_glue { return none }
   turns_per_glue_step - @turns_taken % turns_per_glue_step
+}
+
+// This is none under the original rules, and 0 between a tenth move and its snap.
+pub fn Game.turns_until_snap(self) -> Int? {
+  claim (result is none) == (@rules == :original)
+  claim if result is some(turns) { @quiet_turns + turns == 10 }
+
+  if @rules == :original { none } else { turns_per_snap - @quiet_turns }
 }
 
 pub fn Game.bundles(self) -> List<Bundle> { grip.bundles(@column, @glue()) }
@@ -98,12 +115,23 @@ pub fn Game.allows(self, move: Move) -> Bool {
 // Every turn goes through here, whether it's a player's, the opponent's or only imagined.
 pub fn Game.after(self, move: Move) -> Game {
   require @allows(move)
+
+  // Every move takes one turn, even a pull, and a snap takes none.
+  claim result.to_move != @to_move
+  claim result.turns_taken == @turns_taken + 1 and result.rules == @rules
+
+  @moved(move).snapped()
+}
+
+// The first part of a turn, which is the move itself. The page shows this while a move is on trial.
+pub fn Game.moved(self, move: Move) -> Game {
+  require @allows(move)
   spec before = @column.leaves
   spec now = result.column.leaves
 
-  // Every move takes one turn, even a pull.
   claim result.to_move != @to_move
   claim result.turns_taken == @turns_taken + 1 and result.rules == @rules
+  claim result.quiet_turns == if move == :pull { 0 } else { @quiet_turns + 1 }
 
   // Pages of one book never pass through each other, and none is ever made or lost.
   claim move == :pull or every book: Book { order_of(now, book) == order_of(before, book) }
@@ -157,11 +185,43 @@ pub fn Game.after(self, move: Move) -> Game {
     winner,
     to_move: @to_move.rival(),
     turns_taken: @turns_taken + 1,
+    quiet_turns: if move == :pull { 0 } else { @quiet_turns + 1 },
   }
 }
 
-// One pull can bring both books to ten. The higher total then wins, and a tie goes to the caller.
-fn winner_of(gained: Both<Int>, caller: Book) -> Book? {
-  leader = if gained.of(caller) >= gained.of(caller.rival()) { caller } else { caller.rival() }
+pub fn Game.is_snap_due(self) -> Bool {
+  claim result == (@rules == :revised and @quiet_turns >= 10 and @winner is none)
+
+  @rules == :revised and @quiet_turns >= turns_per_snap and @winner is none
+}
+
+// The lower row of the contact that a snap would take here.
+pub fn Game.snap_row(self) -> Row {
+  require @winner is none
+  claim some(result) == snap.tightest_row(@column)
+
+  snap.tightest_row(@column) else panic("both books have pages until one has won")
+}
+
+// The second part of a turn, which changes nothing unless a snap is due.
+pub fn Game.snapped(take self) -> Game {
+  claim if not @is_snap_due() { result == self }
+  claim if @is_snap_due() {
+    result.column == snap.traded(@column, @snap_row())
+      and result.gained.yellow == @gained.yellow + 1
+      and result.gained.white == @gained.white + 1
+      and result.quiet_turns == 0
+  }
+
+  if not @is_snap_due() { return self }
+  column = snap.traded(@column, @snap_row())
+  gained = Both { yellow: @gained.yellow + 1, white: @gained.white + 1 }
+  Game { ..self, column, gained, winner: winner_of(gained, @to_move.rival()), quiet_turns: 0 }
+}
+
+// A pull or a snap can bring both books to ten. The higher total then wins, and a tie goes to the
+// book that just moved.
+fn winner_of(gained: Both<Int>, mover: Book) -> Book? {
+  leader = if gained.of(mover) >= gained.of(mover.rival()) { mover } else { mover.rival() }
   if gained.of(leader) >= pages_to_win { leader } else { none }
 }

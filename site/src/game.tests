@@ -1,6 +1,8 @@
 import random
 import ./column { Leaf }
 import ./deal { deal }
+import ./names
+import ./playing { idle }
 import ./sketch { column_of }
 
 // With fresh glue, a pull here tears out two white pages and the yellow page between them.
@@ -164,4 +166,55 @@ test "pulls match a plain model, and so do the bundles that are shown" (
   })
 
   expect shown == expected
+}
+
+fn grips_of(game: Game) -> Text {
+  grip.contacts(game.column).map(contact => "{contact.grip}").join(" ")
+}
+
+fn leaf_named(game: Game, heading: Str) -> Leaf {
+  game.column.leaves.first_where(leaf => names.heading(leaf) == heading) else panic("no such page")
+}
+
+test "the rope snaps straight after the tenth quiet move, and takes no turn" {
+  ninth = game_after(1, idle(9))
+  expect deal(1).turns_until_snap() == 10 and ninth.turns_until_snap() == 1
+  expect grips_of(ninth.moved(:clamp(0))) == "22 23 4 5 8 11 12 13 14 16 17 18 19"
+  game = ninth.after(:clamp(0))
+  expect leaf_named(game, "Novak").book == :yellow and leaf_named(game, "Cobblers").book == :white
+  expect grips_of(game) == "23 5 8 11 12 13 14 16 17 18 19"
+  expect game.gained == Both { yellow: 1, white: 1 } and game.turns_until_snap() == 10
+  expect game.to_move == :yellow and game.turns_taken == 10 and game.glue() == 35
+}
+
+test "a snap is judged after the tenth move, and takes the lower of equal grips" {
+  ninth = game_after(1, idle(8) + [Move.slide(7, :tuck)])
+  expect grips_of(ninth.moved(:slide(7, :tuck))) == "22 23 24 5 24 11 12 13 14 16 17 18 19"
+  game = ninth.after(:slide(7, :tuck))
+  expect leaf_named(game, "Florists") == Leaf { id: 5, book: :white, depth: 1 }
+  expect leaf_named(game, "Patel") == Leaf { id: 12, book: :yellow, depth: 1 }
+  expect grips_of(game) == "22 23 24 5 7 8 9 11 12 13 14 16 17 18 19"
+}
+
+test "a pull on the tenth turn brings no snap" {
+  game = game_after(1, idle(8) + [Move.clamp(16), Move.pull])
+  expect game.gained == Both { yellow: 1, white: 2 } and game.turns_until_snap() == 10
+  expect grips_of(game) == "12 13 14 5 8 11 12 13 14 27 28"
+}
+
+test "two idle players trade the same pages every tenth turn, until ten all goes to White" {
+  for snaps in 1..=10 {
+    game = game_after(1, idle(10 * snaps))
+    expect game.gained == Both { yellow: snaps, white: snaps }
+    expect (leaf_named(game, "Novak").book == :yellow) == (snaps % 2 == 1)
+    expect (leaf_named(game, "Cobblers").book == :white) == (snaps % 2 == 1)
+    expect game.winner == if snaps == 10 { some(Book.white) } else { none }
+  }
+}
+
+test "a snap wins for the book that's ahead, or at ten all for the one that just moved" {
+  mover = each(Book.yellow, Book.white)
+  expect Game { ..late_game(mover, 9), quiet_turns: 9 }.after(:clamp(1)).winner == mover
+  expect Game { ..late_game(mover, 8), quiet_turns: 9 }.after(:clamp(1)).winner is none
+  expect Game { ..lopsided_game(mover), quiet_turns: 9 }.after(:clamp(1)).winner == :white
 }

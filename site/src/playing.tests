@@ -69,6 +69,9 @@ pub fn headline(tab: BrowserTab) -> Text { tab.texts(css("#controls h2")).join("
 pub fn forecast(tab: BrowserTab) -> Text { tab.texts(css(".forecast")).join(" ") }
 pub fn scores(tab: BrowserTab) -> Text { tab.texts(css(".score p")).join(", ") }
 
+// Each player moves their clamp to the top four pages, then one row down, then back, and so on.
+pub fn idle(turns: Int) -> List<Move> { List.filled_by(turns, turn => Move.clamp(turn / 2 % 2)) }
+
 pub const opening_grips = "12 13 14 5 18 11 12 13 14 16 17 18 19"
 
 // Yellow tucks Florists, and White clamps from Dentists to Florists.
