@@ -4,6 +4,7 @@ import ./column {
   Book, Both, ClampRow, Column, Row, Slide, is_slid, leaf_count, leaves_per_book, order_of,
 }
 import ./grip { Bundle, Glue }
+import ./riffle
 import ./snap
 
 pub const pages_to_win = 10
@@ -20,6 +21,9 @@ pub const turns_per_glue_step = 10
 
 // The rope snaps once this many turns in a row have passed without a page changing books.
 pub const turns_per_snap = 10
+
+// A pull or a snap that leaves fewer contacts than this brings a riffle.
+pub const fewest_contacts = 5
 
 pub type Move = slide(row: Row, slide: Slide) | clamp(row: ClampRow) | pull
 pub Move is Json
@@ -39,13 +43,16 @@ pub type Game {
 
   // The turns since a page last changed books.
   pub readonly quiet_turns: Size = 0,
+
+  // The turn of the latest riffle, or 0 for the deal. The glue was fresh then.
+  pub readonly riffled_at: Size = 0,
   pub readonly gained: Both<Int> = Both { yellow: 0, white: 0 },
   pub readonly winner: Book? = none,
 }
   // Each page that one book has gained is one that the other has lost.
   claim size_of(@column, :yellow) == leaves_per_book + @gained.yellow - @gained.white
   claim size_of(@column, :white) == leaves_per_book + @gained.white - @gained.yellow
-  claim @gained.yellow >= 0 and @gained.white >= 0
+  claim @gained.yellow >= 0 and @gained.white >= 0 and @riffled_at <= @turns_taken
   claim (@winner is none) == (@gained.yellow < pages_to_win and @gained.white < pages_to_win)
   claim if @winner is some(book) { @gained.of(book) >= @gained.of(book.rival()) }
 
@@ -54,25 +61,31 @@ fn size_of(column: Column, book: Book) -> Int { column.leaves.count(leaf => leaf
 pub fn Game.new(take column: Column, rules: Rules) -> Game {
   require size_of(column, :yellow) == leaves_per_book
   claim result.column == column and result.to_move == :yellow and result.turns_taken == 0
-  claim result.quiet_turns == 0
+  claim result.quiet_turns == 0 and result.riffled_at == 0
   claim result.gained.yellow == 0 and result.gained.white == 0 and result.rules == rules
 
   Game { column, rules }
 }
 
-pub fn Game.glue(self) -> Glue {
-  claim result == if @turns_taken < 60 { 40 - 5 * (@turns_taken / 10) } else { 10 }
+fn Game.glue_age(self) -> Size {
+  claim result == @turns_taken - @riffled_at
 
-  max(dry_glue, fresh_glue - @turns_taken / turns_per_glue_step * glue_step)
+  @turns_taken - @riffled_at
+}
+
+pub fn Game.glue(self) -> Glue {
+  claim result == if @glue_age() < 60 { 40 - 5 * (@glue_age() / 10) } else { 10 }
+
+  max(dry_glue, fresh_glue - @glue_age() / turns_per_glue_step * glue_step)
 }
 
 // This is none once the glue is as weak as it gets.
 pub fn Game.turns_until_glue_dries(self) -> Int? {
-  claim (result is none) == (@turns_taken >= 60)
-  claim if result is some(turns) { 1 <= turns <= 10 and (@turns_taken + turns) % 10 == 0 }
+  claim (result is none) == (@glue_age() >= 60)
+  claim if result is some(turns) { 1 <= turns <= 10 and (@glue_age() + turns) % 10 == 0 }
 
   if @glue() == dry_glue { return none }
-  turns_per_glue_step - @turns_taken % turns_per_glue_step
+  turns_per_glue_step - @glue_age() % turns_per_glue_step
 }
 
 // This is none under the original rules, and 0 between a tenth move and its snap.
@@ -116,11 +129,11 @@ pub fn Game.allows(self, move: Move) -> Bool {
 pub fn Game.after(self, move: Move) -> Game {
   require @allows(move)
 
-  // Every move takes one turn, even a pull, and a snap takes none.
+  // Every move takes one turn, even a pull, and neither a snap nor a riffle takes one.
   claim result.to_move != @to_move
   claim result.turns_taken == @turns_taken + 1 and result.rules == @rules
 
-  @moved(move).snapped()
+  @moved(move).snapped().riffled()
 }
 
 // The first part of a turn, which is the move itself. The page shows this while a move is on trial.
@@ -132,6 +145,7 @@ pub fn Game.moved(self, move: Move) -> Game {
   claim result.to_move != @to_move
   claim result.turns_taken == @turns_taken + 1 and result.rules == @rules
   claim result.quiet_turns == if move == :pull { 0 } else { @quiet_turns + 1 }
+  claim result.riffled_at == @riffled_at
 
   // Pages of one book never pass through each other, and none is ever made or lost.
   claim move == :pull or every book: Book { order_of(now, book) == order_of(before, book) }
@@ -186,6 +200,7 @@ pub fn Game.moved(self, move: Move) -> Game {
     to_move: @to_move.rival(),
     turns_taken: @turns_taken + 1,
     quiet_turns: if move == :pull { 0 } else { @quiet_turns + 1 },
+    riffled_at: @riffled_at,
   }
 }
 
@@ -217,6 +232,21 @@ pub fn Game.snapped(take self) -> Game {
   column = snap.traded(@column, @snap_row())
   gained = Both { yellow: @gained.yellow + 1, white: @gained.white + 1 }
   Game { ..self, column, gained, winner: winner_of(gained, @to_move.rival()), quiet_turns: 0 }
+}
+
+// No turn is quiet just after a pull or a snap, and then the glue is a turn old at least.
+pub fn Game.is_riffle_due(self) -> Bool {
+  @rules == :revised
+    and @quiet_turns == 0
+    and @glue_age() > 0
+    and @winner is none
+    and grip.contacts(@column).size < fewest_contacts
+}
+
+// The last part of a turn, which changes nothing unless a riffle is due.
+pub fn Game.riffled(take self) -> Game {
+  if not @is_riffle_due() { return self }
+  Game { ..self, column: riffle.riffled(@column), riffled_at: @turns_taken }
 }
 
 // A pull or a snap can bring both books to ten. The higher total then wins, and a tie goes to the

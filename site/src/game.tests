@@ -2,7 +2,7 @@ import random
 import ./column { Leaf }
 import ./deal { deal }
 import ./names
-import ./playing { idle }
+import ./playing { clinging_game, idle, parting_game }
 import ./sketch { column_of }
 
 // With fresh glue, a pull here tears out two white pages and the yellow page between them.
@@ -109,10 +109,11 @@ test "an even trade at nine all wins for the book that calls it" {
   expect game.gained == Both { yellow: 10, white: 10 } and game.winner == caller
 }
 
-test "a move of any kind on the tenth turn weakens the glue" {
-  game = Game { ..tense_game(:yellow), turns_taken: 9 }
+test "a move of any kind on the tenth turn weakens the glue, unless it brings a riffle" {
+  game = Game { ..tense_game(:yellow), turns_taken: 9, rules: each(Rules.original, Rules.revised) }
   move = each(Move.pull, Move.clamp(1), Move.slide(8, :tuck), Move.slide(13, :withdraw))
-  expect game.glue() == 40 and game.after(move).glue() == 35
+  riffles = move == :pull and game.rules == :revised
+  expect game.glue() == 40 and game.after(move).glue() == if riffles { 40 } else { 35 }
 }
 
 test "the glue loses five every ten turns, down to ten" {
@@ -122,7 +123,7 @@ test "the glue loses five every ten turns, down to ten" {
 }
 
 // Works out a pull in a second way, by counting the notches that two pages both cover.
-fn model_pull(column: Column, glue: Int) -> List<Book> {
+pub fn model_pull(column: Column, glue: Int) -> List<Book> {
   leaves = column.leaves
   var sizes: List<Int> = [1], held: List<Int> = [0], owners: List<Book> = [leaves[0].book]
   for row in 1..20 {
@@ -147,7 +148,7 @@ fn model_pull(column: Column, glue: Int) -> List<Book> {
   books
 }
 
-fn covers(leaf: Leaf, notch: Int) -> Bool {
+pub fn covers(leaf: Leaf, notch: Int) -> Bool {
   if leaf.book == :yellow { notch <= 2 + leaf.depth } else { notch >= 4 - leaf.depth }
 }
 
@@ -158,7 +159,7 @@ test "pulls match a plain model, and so do the bundles that are shown" (
   game = game_after(seed, moves)
   expected = model_pull(game.column, game.glue())
   if game.allows(:pull) {
-    expect game.after(:pull).column.leaves.map(leaf => leaf.book) == expected
+    expect game.moved(:pull).column.leaves.map(leaf => leaf.book) == expected
   }
 
   shown = game.bundles().flat_map(bundle => {
@@ -217,4 +218,48 @@ test "a snap wins for the book that's ahead, or at ten all for the one that just
   expect Game { ..late_game(mover, 9), quiet_turns: 9 }.after(:clamp(1)).winner == mover
   expect Game { ..late_game(mover, 8), quiet_turns: 9 }.after(:clamp(1)).winner is none
   expect Game { ..lopsided_game(mover), quiet_turns: 9 }.after(:clamp(1)).winner == :white
+}
+
+test "a pull that leaves three contacts brings a riffle, and the glue starts over" {
+  parting = game_after(1, parting_game)
+  expect parting.turns_taken == 5 and grip.contacts(parting.moved(:pull).column).size == 3
+  var game = parting.after(:pull)
+  expect game.column.leaves.map(leaf => names.heading(leaf)).join(" ")
+    == "Anvils Novak Bakers Okafor Cobblers Patel Dentists Quinn Engines Rossi Florists "
+      + "Sato Glaziers Hatters Torres Usman Inns Vogel Joiners Wong"
+  expect game.column.leaves[11..].all(leaf => leaf.book == :white)
+  expect game.gained == Both { yellow: 1, white: 5 } and grips_of(game) == "1 2 3 4 5 6 7 8 9 10 11"
+  expect game.glue() == 40 and game.turns_until_glue_dries() == 10
+
+  for move in idle(9) { game = game.after(move) }
+  expect game.turns_taken == 15 and game.glue() == 40
+  game = game.after(:clamp(0))
+  expect game.glue() == 35 and game.gained == Both { yellow: 2, white: 6 }
+  expect leaf_named(game, "Bakers").book == :white and leaf_named(game, "Okafor").book == :yellow
+}
+
+test "a pull that leaves five contacts brings no riffle" {
+  game = game_after(1, clinging_game + [Move.pull])
+  expect game.gained == Both { yellow: 1, white: 2 } and grips_of(game) == "2 8 18 15 36"
+}
+
+test "a snap can bring a riffle too, unless it wins" {
+  game = Game { ..tense_game(:yellow), turns_taken: 29, quiet_turns: 9 }
+  riffled = game.after(:clamp(1))
+  expect grip.contacts(riffled.column).size == 19 and riffled.glue() == 40
+  won = Game { ..game, gained: Both { yellow: 9, white: 9 } }.after(:clamp(1))
+  expect grip.contacts(won.column).size == 3 and won.glue() == 25
+}
+
+test "a tuck or a clamp's move brings no riffle, however few contacts it leaves" {
+  game = even_trade(:yellow, 0).after(each(Move.slide(17, :tuck), Move.clamp(1)))
+  expect grip.contacts(game.column).size < 5 and game.riffled_at == 0
+}
+
+// With two pages, a book has four contacts at most.
+test "a riffle that leaves few contacts doesn't bring another" {
+  (column, gained) = (column_of("w1 w1 w1 y1 y1 w1"), Both { yellow: 0, white: 8 })
+  game = Game { column, gained, turns_taken: 29, quiet_turns: 9 }.after(:clamp(0))
+  expect grip.contacts(game.column).size == 4 and game.riffled_at == 30
+  expect game.after(:clamp(0)).riffled_at == 30
 }

@@ -72,6 +72,16 @@ pub fn scores(tab: BrowserTab) -> Text { tab.texts(css(".score p")).join(", ") }
 // Each player moves their clamp to the top four pages, then one row down, then back, and so on.
 pub fn idle(turns: Int) -> List<Move> { List.filled_by(turns, turn => Move.clamp(turn / 2 % 2)) }
 
+// A pull after these takes 2, loses 0 and leaves three contacts.
+pub const parting_game: List<Move> = [
+  :slide(3, :tuck), :clamp(12), :clamp(16), :pull, :slide(11, :tuck),
+]
+
+// A pull after these takes 1, loses 2 and leaves five.
+pub const clinging_game: List<Move> = [
+  :slide(3, :tuck), :clamp(10), :slide(13, :tuck), :slide(17, :tuck),
+]
+
 pub const opening_grips = "12 13 14 5 18 11 12 13 14 16 17 18 19"
 
 // Yellow tucks Florists, and White clamps from Dentists to Florists.

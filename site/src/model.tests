@@ -1,0 +1,110 @@
+// A slow, plain model of a turn, which is written from README.md and shares no code with the rules.
+import random
+import ./column { Book, Both, Column, Leaf }
+import ./deal { deal }
+import ./game { Move, Rules, allowed_moves, covers, model_pull }
+
+data Model {
+  leaves: List<Leaf>,
+  clamps: Both<Int>,
+  gained: Both<Int> = Both { yellow: 0, white: 0 },
+  mover: Book = :yellow,
+  winner: Book? = none,
+  glue: Int = 40,
+  until_weaker: Int = 10,
+  until_snap: Int = 10,
+}
+
+// The grip under each row but the last, which is 0 between pages of one book.
+fn Model.grips(self) -> List<Int> {
+  List.filled_by(19, row => {
+    (upper, lower) = (@leaves[row], @leaves[row + 1])
+    notches = [1, 2, 3, 4, 5].count(at => covers(upper, at) and covers(lower, at))
+    jaws = Book.all.count(book => row - @clamps.of(book) is 0..=2)
+    if upper.book == lower.book { 0 } else { Int(notches) * (row + 1 + 10 * jaws) }
+  })
+}
+
+fn Model.steal(edit self, row: Int) {
+  thief = @leaves[row].book.rival()
+  @leaves[row].book = thief
+  @leaves[row].depth = 1
+  @gained.set(thief, @gained.of(thief) + 1)
+  @until_snap = 10
+}
+
+fn Model.make(edit self, move: Move) {
+  match move {
+    :clamp(row) => @clamps.set(@mover, row)
+    :slide(row, slide) => {
+      step = if slide == :tuck { 1 } else { -1 }
+      @leaves[row].depth += step
+      if @leaves.get(row + step)?.book == @mover.rival() { @leaves.swap(row, row + step) }
+    }
+    :pull => {
+      column = Column(@leaves, Both { yellow: @clamps.yellow, white: @clamps.white })
+      for row, book in model_pull(column, @glue) {
+        if book != @leaves[row].book { @steal(row) }
+      }
+    }
+  }
+}
+
+// Each page's place is set by how many of its own book lie above it.
+fn Model.riffle(edit self) {
+  before = copy @leaves
+  rows = List.filled_by(20, row => row).sorted_by(row => {
+    book = before[row].book
+    (before[..row].count(leaf => leaf.book == book), book != before[0].book)
+  })
+
+  @leaves = rows.map(row => Leaf { ..before[row], depth: 1 })
+  (@glue, @until_weaker) = (40, 10)
+}
+
+fn Model.play(edit self, move: Move, rules: Rules) {
+  @until_snap -= 1
+  @until_weaker -= 1
+  @make(move)
+  if @until_weaker == 0 { (@glue, @until_weaker) = (max(10, @glue - 5), 10) }
+
+  snaps = rules == :revised and @until_snap == 0
+  if snaps {
+    grips = @grips()
+    row = grips.find_last_where(grip => grips.max() == grip) else panic("no rows")
+    @steal(row)
+    @steal(row + 1)
+  }
+
+  (own, rivals) = (@gained.of(@mover), @gained.of(@mover.rival()))
+  if max(own, rivals) >= 10 {
+    @winner = if rivals > own { @mover.rival() } else { @mover }
+  }
+
+  is_parted = @grips().count(grip => grip > 0) < 5
+  if rules == :revised and (snaps or move == :pull) and is_parted and @winner is none { @riffle() }
+  @mover = @mover.rival()
+}
+
+// `restraint` is how seldom a pull is called when it could be.
+test "whole games match the model, and end by turn 190 under the revised rules" (seed: u32) {
+  (rules, restraint) = (each(Rules.revised, Rules.original), each(1, 6, 1000))
+  var game = deal(seed, rules: rules), rng = random.new(seed)
+  var model = Model { leaves: game.column.leaves, clamps: Both { yellow: 6, white: 1 } }
+  while game.winner is none and game.turns_taken < 190 {
+    moves = allowed_moves(game).filter(move => move != :pull)
+    pulls = game.allows(:pull) and rng.below(restraint) == 0
+    move = if pulls { Move.pull } else { moves[rng.below(moves.size)] }
+    game = game.after(move)
+    model.play(move, rules)
+
+    expect game.column.leaves == model.leaves and game.gained == model.gained
+    expect Book.all.all(book => game.column.clamps.of(book) == model.clamps.of(book))
+    expect game.to_move == model.mover and game.winner == model.winner
+    expect game.glue() == model.glue
+    expect model.glue == 10 or game.turns_until_glue_dries() == model.until_weaker
+    expect game.turns_until_snap() == if rules == :revised { some(model.until_snap) } else { none }
+  }
+
+  expect rules == :original or game.winner is not none
+}
