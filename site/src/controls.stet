@@ -75,11 +75,18 @@ view Trying(move: Move) {
     :pull if hand.can_confirm => <p class="prompt">"Every red bundle changes books."</p>
     :pull => <p class="prompt">"You can pull once a rival bundle is red."</p>
   }
-  <Forecast
-    when={if move == :pull { "This pull" } else { "A pull after this" }}
-    game={hand.shown}
-    book={session.position.to_move}
-  />
+  if hand.aftermath is some(aftermath) and aftermath.traded is some(pages) {
+    <p class="forecast">
+      "The snap would trade " <b>{words.pair(pages)}</b>
+      <Upshot riffles={aftermath.riffles} winner={aftermath.winner}/>
+    </p>
+  } else {
+    <Forecast
+      when={if move == :pull { "This pull" } else { "A pull after this" }}
+      game={hand.shown}
+      book={session.position.to_move}
+    />
+  }
   <div class="buttons">
     <button on.click={hand.cancel()}>"Cancel"</button>
     <button id="confirm" class="primary" disabled={not hand.can_confirm} on.click={hand.confirm()}>
@@ -126,10 +133,16 @@ view Forecast(when: Str, game: Game, book: Book) {
     <strong class.gain={tally.takes > 0}>"take {tally.takes}"</strong>
     " and "
     <strong class.loss={tally.loses > 0}>"lose {tally.loses}"</strong>
-    if game.allows(:pull) and game.after(:pull).winner is some(winner) {
-      <b>", and {names.color(winner)} would win"</b>
-    }
+    <Upshot
+      riffles={game.pull_riffles()}
+      winner={if game.allows(:pull) { game.after(:pull).winner } else { none }}
+    />
   </p>
+}
+
+view Upshot(riffles: Bool, winner: Book?) {
+  if riffles { <b>", and bring a riffle"</b> }
+  if winner is some(book) { <b>", and {names.color(book)} would win"</b> }
 }
 
 view Ending(winner: Book) {

@@ -1,6 +1,8 @@
 import test_tabs { css, wait }
+import ./game { Rules }
 import ./playing {
-  forecast, grips, headline, open_game, opening_grips, pick, scores, trainee_moves, tuck,
+  clinging_game, forecast, grips, headline, idle, open_game, opening_grips, parting_game, pick,
+  scores, trainee_moves, tuck,
 }
 import ./record { Record }
 
@@ -144,4 +146,71 @@ test "the forecast warns of a pull that would hand over the game" {
 
 fn hands_over(game: Game) -> Bool {
   game.allows(:pull) and game.after(:pull).winner == game.to_move.rival()
+}
+
+test "a tenth move on trial shows its grips before the snap, and names the two pages" {
+  tab = open_game(idle(9))
+  for button in ["Move clamp", "Raise"] { tab.click(button) }
+  expect headline(tab) == "Clamp from Anvils to Cobblers"
+  expect grips(tab) == "22 23 4 5 8 11 12 13 14 16 17 18 19"
+  expect forecast(tab) == "The snap would trade Novak and Cobblers"
+  expect scores(tab) == "Yellow 0 of 10, White 0 of 10"
+  tab.click("Make this move")
+  wait(2s)
+  expect grips(tab) == "23 5 8 11 12 13 14 16 17 18 19" and headline(tab) == "Yellow to move"
+  expect scores(tab) == "Yellow 1 of 10, White 1 of 10"
+  expect tab.is_visible(css(".leaf.book-yellow", text: "Novak"))
+  expect tab.is_visible(css(".leaf.book-white", text: "Cobblers"))
+}
+
+test "the pages that are named follow the move on trial" {
+  tab = open_game(idle(8))
+  tuck(tab, "Florists")
+  pick(tab, "Patel")
+  expect grips(tab) == "22 23 24 5 24 11 12 13 14 16 17 18 19"
+  expect forecast(tab) == "The snap would trade Florists and Patel"
+  tab.click("Make this move")
+  wait(2s)
+  expect grips(tab) == "22 23 24 5 7 8 9 11 12 13 14 16 17 18 19"
+}
+
+test "a ninth move, a pull on the tenth turn and an old game's tenth move foretell no snap" {
+  (moves, rules, key, expected) = each(
+    (idle(8), Rules.revised, "down", "A pull after this would take 1 and lose 1"),
+    (idle(8) + [Move.clamp(16)], Rules.revised, "p", "This pull would take 2 and lose 1"),
+    (idle(9), Rules.original, "up", "A pull after this would take 2 and lose 2"),
+  )
+  tab = open_game(moves, rules: rules)
+  tab.press(key)
+  expect forecast(tab) == expected
+}
+
+test "a tenth move on trial says if a win would follow, and doesn't stamp the result yet" {
+  tab = open_game(idle(99))
+  for button in ["Move clamp", "Lower"] { tab.click(button) }
+  expect forecast(tab) == "The snap would trade Novak and Cobblers, and White would win"
+  expect scores(tab) == "Yellow 9 of 10, White 9 of 10" and tab.count(css(".stamp")) == 0
+}
+
+test "a tenth move on trial says if a riffle would follow" {
+  tab = open_game(trainee_moves(77, 21), seed: 77)
+  tab.press("down")
+  expect forecast(tab) == "The snap would trade Quinn and Glaziers, and bring a riffle"
+}
+
+test "a pull's forecast says if a riffle would follow, whichever book could call it" {
+  tab = open_game(parting_game[..4])
+  pick(tab, "Glaziers")
+  expect forecast(tab) == "A pull after this would take 0 and lose 2, and bring a riffle"
+  tab.click("Make this move")
+  expect forecast(tab) == "A pull now would take 2 and lose 0, and bring a riffle"
+  tab.press("p")
+  expect forecast(tab) == "This pull would take 2 and lose 0, and bring a riffle"
+  pick(tab, "Novak")
+  expect forecast(tab) == "A pull after this would take 2 and lose 0, and bring a riffle"
+}
+
+test "it promises none if five contacts would be left, or under the original rules" {
+  expect forecast(open_game(clinging_game)) == "A pull now would take 1 and lose 2"
+  expect forecast(open_game(parting_game, rules: :original)) == "A pull now would take 2 and lose 0"
 }

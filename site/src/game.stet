@@ -1,7 +1,7 @@
 // Turns, scores and the end of a game.
 import json { Json }
 import ./column {
-  Book, Both, ClampRow, Column, Row, Slide, is_slid, leaf_count, leaves_per_book, order_of,
+  Book, Both, ClampRow, Column, Leaf, Row, Slide, is_slid, leaf_count, leaves_per_book, order_of,
 }
 import ./grip { Bundle, Glue }
 import ./riffle
@@ -34,6 +34,9 @@ pub Rules is Json
 
 // What a pull would do, for one of the books.
 pub data Tally { takes: Int, loses: Int }
+
+// What follows a move within its turn. `traded` has the two pages of a snap, with the upper first.
+pub data Aftermath { traded: (Leaf, Leaf)?, riffles: Bool, winner: Book? }
 
 pub type Game {
   pub readonly column: Column,
@@ -218,6 +221,11 @@ pub fn Game.snap_row(self) -> Row {
   snap.tightest_row(@column) else panic("both books have pages until one has won")
 }
 
+pub fn Game.snap_pages(self) -> (Leaf, Leaf) {
+  row = @snap_row()
+  (@column.leaves[row - 1], @column.leaves[row])
+}
+
 // The second part of a turn, which changes nothing unless a snap is due.
 pub fn Game.snapped(take self) -> Game {
   claim if not @is_snap_due() { result == self }
@@ -247,6 +255,23 @@ pub fn Game.is_riffle_due(self) -> Bool {
 pub fn Game.riffled(take self) -> Game {
   if not @is_riffle_due() { return self }
   Game { ..self, column: riffle.riffled(@column), riffled_at: @turns_taken }
+}
+
+// The page says this before a move is made, and tells it afterward.
+pub fn Game.aftermath(self, move: Move) -> Aftermath {
+  require @allows(move)
+
+  moved = @moved(move)
+  traded: (Leaf, Leaf)? = if moved.is_snap_due() { moved.snap_pages() } else { none }
+  snapped = moved.snapped()
+  Aftermath { traded, riffles: snapped.is_riffle_due(), winner: snapped.winner }
+}
+
+// Whether a pull here would bring a riffle. That's the same whichever book calls it, so this also
+// answers for a pull that only the other book could call.
+pub fn Game.pull_riffles(self) -> Bool {
+  caller = if @allows(:pull) { self } else { Game { ..self, to_move: @to_move.rival() } }
+  caller.allows(:pull) and caller.aftermath(:pull).riffles
 }
 
 // A pull or a snap can bring both books to ten. The higher total then wins, and a tie goes to the

@@ -1,6 +1,6 @@
 // The move that a player is trying out. The board shows its result before it's made.
 import ./column { ClampRow, Row, Slide }
-import ./game { Game, Move }
+import ./game { Aftermath, Game, Move }
 import ./session
 
 // A trial remembers its position, so that it lapses whenever the game changes under it.
@@ -11,10 +11,16 @@ var latest: Trial? = none
 pub live trial: Move? = if @latest?.position == session.position { @latest?.move } else { none }
 pub live can_confirm = @trial is some(move) and session.position.allows(move)
 
-// A pull needs no preview, since the bundles that it would tear are marked already.
+// A pull needs no preview, since the bundles that it would tear are marked already. A tenth move is
+// shown before its snap.
 pub live shown = match @trial {
-  some(move) if @can_confirm and move != :pull => session.position.after(move)
+  some(move) if @can_confirm and move != :pull => session.position.moved(move)
   else => session.pulling else session.position
+}
+
+pub live aftermath: Aftermath? = match @trial {
+  some(move) if @can_confirm => session.position.aftermath(move)
+  else => none
 }
 
 pub live held_leaf: Int? = match @trial {

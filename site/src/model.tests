@@ -2,7 +2,7 @@
 import random
 import ./column { Book, Both, Column, Leaf }
 import ./deal { deal }
-import ./game { Move, Rules, allowed_moves, covers, model_pull }
+import ./game { Aftermath, Move, Rules, allowed_moves, covers, model_pull }
 
 data Model {
   leaves: List<Leaf>,
@@ -62,7 +62,8 @@ fn Model.riffle(edit self) {
   (@glue, @until_weaker) = (40, 10)
 }
 
-fn Model.play(edit self, move: Move, rules: Rules) {
+fn Model.play(edit self, move: Move, rules: Rules) -> Aftermath {
+  var traded: (Leaf, Leaf)? = none
   @until_snap -= 1
   @until_weaker -= 1
   @make(move)
@@ -72,6 +73,7 @@ fn Model.play(edit self, move: Move, rules: Rules) {
   if snaps {
     grips = @grips()
     row = grips.find_last_where(grip => grips.max() == grip) else panic("no rows")
+    traded = (@leaves[row], @leaves[row + 1])
     @steal(row)
     @steal(row + 1)
   }
@@ -82,8 +84,10 @@ fn Model.play(edit self, move: Move, rules: Rules) {
   }
 
   is_parted = @grips().count(grip => grip > 0) < 5
-  if rules == :revised and (snaps or move == :pull) and is_parted and @winner is none { @riffle() }
+  riffles = rules == :revised and (snaps or move == :pull) and is_parted and @winner is none
+  if riffles { @riffle() }
   @mover = @mover.rival()
+  Aftermath { traded, riffles, winner: @winner }
 }
 
 // `restraint` is how seldom a pull is called when it could be.
@@ -95,8 +99,10 @@ test "whole games match the model, and end by turn 190 under the revised rules" 
     moves = allowed_moves(game).filter(move => move != :pull)
     pulls = game.allows(:pull) and rng.below(restraint) == 0
     move = if pulls { Move.pull } else { moves[rng.below(moves.size)] }
+    happened = model.play(move, rules)
+    expect game.aftermath(move) == happened
+    if pulls { expect game.pull_riffles() == happened.riffles }
     game = game.after(move)
-    model.play(move, rules)
 
     expect game.column.leaves == model.leaves and game.gained == model.gained
     expect Book.all.all(book => game.column.clamps.of(book) == model.clamps.of(book))

@@ -1,5 +1,5 @@
 // Puts moves and counts into words.
-import ./column { Book, ClampRow, Row, Slide }
+import ./column { Book, ClampRow, Leaf, Row, Slide }
 import ./game { Game, Move }
 import ./names { heading }
 import ./record { Record, Turn }
@@ -42,6 +42,8 @@ pub fn report(turn: Turn, record: Record) -> Text {
     "{who} {deed}."
   }
 }
+
+pub fn pair(leaves: (Leaf, Leaf)) -> Text { "{heading(leaves.0)} and {heading(leaves.1)}" }
 
 fn slid_page(game: Game, row: Row, slide: Slide) -> Text {
   landing = game.column.landing(row, slide)
