@@ -12,6 +12,7 @@
   --tearing: #d3301f;
   --tearing-text: #ff9a8a;
   --grip: #63dcc0;
+  --snap: #ff9ff0;
 }
 
 body { background: var(--desk); color: var(--chalk) }

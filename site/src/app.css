@@ -48,17 +48,19 @@ header p { margin: 0.2rem 0 0; color: var(--faint); font-size: 0.8rem }
 
 @media (max-width: 860px) {
   main {
+    /* The header, the scores and the controls at their tallest, less the drawing's blank foot. */
+    --other-room: 19.5rem;
     --report-room: 0rem;
-    --board-height: calc(min(143vw, max(26rem, 100svh - 18rem)) - var(--report-room));
+    --board-height: calc(min(143vw, max(20rem, 100svh - var(--other-room))) - var(--report-room));
     grid-template: "header" "report" "desk" "turn" "notes" 1fr / minmax(0, 1fr);
   }
 
   /* The drawing makes room for a report, which would otherwise push its foot under the controls. */
   main:has(:global(.damage)) { --report-room: var(--damage-height) }
 
-  header { padding: 0.5rem 1rem }
+  header { padding: 0.3rem 1rem 0.25rem }
   header p { display: none }
-  h1 { font-size: 1.3rem }
+  h1 { font-size: 1.1rem }
   .report { padding: 0 }
   .desk { position: relative; min-height: 0 }
   .turn { position: sticky; bottom: 0; padding: 0 }

@@ -1,5 +1,8 @@
 import test_tabs { BoundingBox, BrowserTab, css, open_blank_tab, open_tab, role }
-import ./playing { grips, headline, open_game, opening_grips, pick, save_game, trainee_moves }
+import ./playing {
+  count, forecast, grips, headline, idle, open_game, opening_grips, parting_game, pick, save_game,
+  trainee_moves,
+}
 
 with test_tabs
 
@@ -36,7 +39,7 @@ fn expect_game_in_view(tab: BrowserTab, width: Int, height: Int) {
   panels = tab.bounding_boxes(css("header, .scoreboard, #controls, .notes"))
 
   // A pull flings the pages apart, and past the edges of a narrow drawing.
-  drawn = css("#board:not(.pulling) .paper, #board :is(.contact, .strap, .knob)")
+  drawn = css("#board:not(.pulling) .paper, #board :is(.contact, .strap, .knob, .snap-mark)")
   for box in tab.bounding_boxes(drawn) {
     expect is_within(box, window) and not panels.any(panel => panel.overlaps(box))
   }
@@ -66,6 +69,8 @@ test "on a phone on its side, a move is tried and made without scrolling" {
 const sideways_phones: List<(Int, Int)> = [
   (844, 390), (667, 375), (932, 430), (740, 360), (915, 412),
 ]
+
+const upright_phones: List<(Int, Int)> = [(360, 740), (390, 844), (375, 667)]
 
 // A touch screen gets larger buttons and words, which leave less room.
 fn open_screen(has_touch: Bool) -> BrowserTab {
@@ -97,11 +102,30 @@ fn reach(tab: BrowserTab, stage: Stage, is_damaged: Bool = false) {
   expect headline(tab).starts_with(stage.headline)
 }
 
-test "at every stage of a turn, the whole game is in view on a desktop or a phone on its side" {
+test "at every stage of a turn, the whole game is in view on a desktop or a phone held either way" {
   set_time_limit(120s)
   tab = open_screen(each(false, true))
   reach(tab, each(Stage.all))
-  for (width, height) in [(1280, 800), (568, 320)] + sideways_phones {
+  for (width, height) in [(1280, 800), (568, 320)] + sideways_phones + upright_phones {
+    tab.resize(width, height)
+    expect_game_in_view(tab, width, height)
+  }
+}
+
+test "the count and what's foretold are in view with the whole game, on a phone held either way" {
+  set_time_limit(120s)
+  tab = open_screen(each(false, true))
+  (moves, seed, keys, ending) = each(
+    (idle(9), u32(1), "c up", "Novak and Cobblers"),
+    (parting_game, u32(1), "", "and bring a riffle"),
+    (idle(99), u32(1), "c down", "and White would win"),
+    (trainee_moves(77, 21), u32(77), "down", "Glaziers, and bring a riffle"),
+  )
+  save_game(tab, moves, seed: seed)
+  for key in keys.words() { tab.press(key) }
+  expect forecast(tab).ends_with(ending) and count(tab).ends_with("until the snap")
+  expect tab.count(css("#board .paper")) == 20
+  for (width, height) in [(568, 320)] + sideways_phones + upright_phones {
     tab.resize(width, height)
     expect_game_in_view(tab, width, height)
   }
@@ -109,14 +133,11 @@ test "at every stage of a turn, the whole game is in view on a desktop or a phon
 
 test "the report of a damaged save is on the first screen, and hides nothing of the game" {
   set_time_limit(120s)
-  has_touch = each(false, true)
-  tab = open_screen(has_touch)
+  tab = open_screen(each(false, true))
   reach(tab, each(Stage.waiting, Stage.choosing, Stage.trying_page, Stage.ended), is_damaged: true)
   for (width, height) in [(1280, 800), (360, 740), (390, 780)] + sideways_phones {
     tab.resize(width, height)
-
-    // Upright, a touch screen's tallest controls reach the last page even without a report.
-    if width > height or not has_touch { expect_game_in_view(tab, width, height) }
+    expect_game_in_view(tab, width, height)
     report = tab.bounding_box(role(:alert))
     expect is_within(report, window_of(width, height))
     expect not tab.bounding_boxes(css("#board, .scoreboard, #controls, button"))

@@ -4,17 +4,20 @@ import ./clamp { Clamp, Pressure }
 import ./column { Book }
 import ./drag
 import ./game { Game }
-import ./gauges { Strap, Teeth }
+import ./gauges { SnapMark, Strap, Teeth }
 import ./grip
 import ./hand
 import ./layout { half_width }
 import ./motion
 import ./session
 import ./sums
+import ./words
 
 fn is_movable(book: Book) -> Bool { session.is_players_turn and book == session.position.to_move }
 
 pub view Board(game: Game) {
+  threatened = game.threatened_row()
+
   // On a narrow screen the spines are sliced off, so that the numbers stay large enough to read.
   <svg
     id="board"
@@ -48,7 +51,12 @@ pub view Board(game: Game) {
       />
     }
     <g class="gauges">
-      for contact in grip.contacts(game.column) { <Teeth column={game.column} contact={contact}/> }
+      for contact in grip.contacts(game.column) {
+        <Teeth column={game.column} contact={contact} is_threatened={threatened == contact.row}/>
+      }
+      if threatened is some(row) {
+        <SnapMark row={row} label="A snap here would trade {words.pair(game.snap_pages())}"/>
+      }
       for bundle in game.bundles() {
         <Strap bundle={bundle} is_explained={bundle == sums.explained}/>
       }

@@ -1,6 +1,6 @@
 import test_tabs { BrowserTab, css, open_tab, wait }
 import ./game { Move, game_after }
-import ./playing { grips, open_game, pick, trainee_moves }
+import ./playing { grips, idle, open_game, pick, trainee_moves }
 
 with test_tabs
 
@@ -210,5 +210,39 @@ test "the board draws the position early in a game, late in it and at its end" {
   for book in Book.all {
     expect_no_crossing(tab, game, book)
     expect (tab.count(css(".stamp.book-{book.name}")) == 1) == (game.winner == book)
+  }
+}
+
+test "with three turns or fewer until the snap, the contact that it would take is marked" {
+  turns = each(0, 6, 7, 9, 10, 16, 17, 100)
+  tab = open_game(idle(turns))
+  expected: List<Text> = if turns is 7 | 9 | 17 { ["23"] } else { [] }
+  expect tab.texts(css(".contact.threatened")) == expected
+  expect tab.count(css(".snap-mark")) == expected.size
+  expect open_game(idle(turns), rules: :original).count(css(".threatened, .snap-mark")) == 0
+}
+
+test "the mark follows a move on trial, and names its pages for a screen reader" {
+  tab = open_game(idle(8) + [Move.slide(7, :tuck)])
+  expect tab.attribute(css(".snap-mark"), "aria-label")
+    == "A snap here would trade Cobblers and Okafor"
+  pick(tab, "Patel")
+  expect tab.attribute(css(".snap-mark"), "aria-label")
+    == "A snap here would trade Florists and Patel"
+  for mark in [".snap-mark", ".contact.threatened"] {
+    expect tab.attribute(css(mark), "transform") == "translate(0 {24 + 32 * 8})"
+  }
+}
+
+test "the mark's arrows cover no page, grip, strap or clamp" {
+  tab = open_game(each(idle(9), tucks(9)))
+  (width, height) = each((1280, 800), (360, 740), (667, 375))
+  tab.resize(width, height)
+  tab.set_reduced_motion(true)
+  for _ in 0..2 {
+    arrows = tab.bounding_boxes(css(".snap-mark path"))
+    others = tab.bounding_boxes(css("#board :is(.paper, .contact, .strap, .knob, .frame, text)"))
+    expect arrows.size == 2 and not arrows.any(arrow => others.any(box => box.overlaps(arrow)))
+    for key in ["c", "up"] { tab.press(key) }
   }
 }

@@ -29,6 +29,9 @@ button { flex: 1 }
 @media (max-width: 860px), (min-width: 540px) and (max-width: 1100px) and (max-height: 500px) {
   section { gap: 0.3rem; min-height: 10.5rem; padding: 0.5rem 1rem; border-radius: 0 }
   section:has(:global(#confirm)) .news { display: none }
+  hgroup { display: flex; flex-wrap: wrap; gap: 0 0.5rem; align-items: baseline }
   h2 { font-size: 1.1rem }
+  .news, .prompt { font-size: 0.8rem; line-height: 1.25 }
+  .forecast { font-size: 0.9rem }
   .heave { margin-bottom: 1.5rem }
 }

@@ -21,6 +21,7 @@ pub const turns_per_glue_step = 10
 
 // The rope snaps once this many turns in a row have passed without a page changing books.
 pub const turns_per_snap = 10
+const turns_of_warning = 3
 
 // A pull or a snap that leaves fewer contacts than this brings a riffle.
 pub const fewest_contacts = 5
@@ -219,6 +220,15 @@ pub fn Game.snap_row(self) -> Row {
   claim some(result) == snap.tightest_row(@column)
 
   snap.tightest_row(@column) else panic("both books have pages until one has won")
+}
+
+// The row to mark, once a snap is near.
+pub fn Game.threatened_row(self) -> Row? {
+  claim (result is not none) == (@rules == :revised and @winner is none and @quiet_turns >= 7)
+  claim result is none or result == snap.tightest_row(@column)
+
+  turns = try @turns_until_snap()
+  if turns <= turns_of_warning and @winner is none { @snap_row() } else { none }
 }
 
 pub fn Game.snap_pages(self) -> (Leaf, Leaf) {

@@ -4,6 +4,10 @@ text { font-size: 12px; font-variant-numeric: tabular-nums }
 .tag { fill: #08332d; stroke: var(--grip); stroke-width: 1.5 }
 .contact text { fill: white; font-weight: 700 }
 
+.snap-mark, .threatened .tooth, .threatened .tag { fill: var(--snap) }
+.threatened .tag { stroke: var(--panel) }
+.contact.threatened text { fill: black }
+
 .band { fill: var(--ink); stroke: var(--shade); transition: fill 0.2s }
 .strap text { fill: var(--paper) }
 .held { fill: white; font-weight: 700 }

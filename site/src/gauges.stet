@@ -1,5 +1,5 @@
 // Draws the numbers: the grip at each contact, and the strain on each bundle.
-import ./column { Column }
+import ./column { Column, Row }
 import ./grip { Bundle, Contact }
 import ./layout { leaf_thickness, notch }
 
@@ -7,10 +7,10 @@ const strap_x = 197.0
 const strap_width = 62.0
 
 // A contact has a tooth for each notch of overlap.
-pub view Teeth(column: Column, contact: Contact) {
+pub view Teeth(column: Column, contact: Contact, is_threatened: Bool = false) {
   left = layout.contact_x(column, contact.row)
 
-  <g class="contact" transform="translate(0 {layout.seam_y(contact.row)})">
+  <g class="contact" class.threatened={is_threatened} transform="translate(0 {layout.seam_y(contact.row)})">
     for tooth in 0..contact.overlap {
       <rect
         class="tooth"
@@ -23,6 +23,19 @@ pub view Teeth(column: Column, contact: Contact) {
     }
     <rect class="tag" x="-13" y="-8" width="26" height="16" rx="4"/>
     <text>"{contact.grip}"</text>
+  </g>
+}
+
+// Arrows point at the contact that a snap would take. They lie in the gap between its two pages,
+// clear of the clamps and the straps.
+pub view SnapMark(row: Row, label: Str) {
+  <g class="snap-mark" role="img" aria-label={label} transform="translate(0 {layout.seam_y(row)})">
+    for side in [-1, 1] {
+      <path
+        transform="scale({side} 1)"
+        d="M102 0 l20 -5.5 v11 z m20 0 l20 -5.5 v11 z m20 0 l20 -5.5 v11 z"
+      />
+    }
   </g>
 }
 

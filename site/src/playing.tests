@@ -67,6 +67,7 @@ pub fn hold(tab: BrowserTab, chord: Str) {
 pub fn grips(tab: BrowserTab) -> Text { tab.texts(css(".contact")).join(" ") }
 pub fn headline(tab: BrowserTab) -> Text { tab.texts(css("#controls h2")).join(" ") }
 pub fn forecast(tab: BrowserTab) -> Text { tab.texts(css(".forecast")).join(" ") }
+pub fn count(tab: BrowserTab) -> Text { tab.texts(css(".count")).join(" ") }
 pub fn scores(tab: BrowserTab) -> Text { tab.texts(css(".score p")).join(", ") }
 
 // Each player moves their clamp to the top four pages, then one row down, then back, and so on.

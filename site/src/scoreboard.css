@@ -1,7 +1,7 @@
 .scoreboard {
   display: grid;
-  grid-template-columns: 1fr auto 1fr;
-  gap: clamp(0.75rem, 5vw, 5rem);
+  grid-template: "yellow glue white" "yellow count white" / 1fr auto 1fr;
+  gap: 0 clamp(0.75rem, 5vw, 5rem);
   align-items: center;
   width: min(100%, 52rem);
   margin-inline: auto;
@@ -13,7 +13,8 @@ small { color: var(--faint); font: 0.8rem var(--font-sans) }
 
 .score p { color: var(--paper); font: 700 1.1rem/1.4 var(--font-heading) }
 .score strong { font-size: 1.5rem }
-.score.book-white { text-align: end }
+.score.book-yellow { grid-area: yellow }
+.score.book-white { grid-area: white; text-align: end }
 
 .slots { display: flex; gap: 2% }
 .book-white .slots { flex-direction: row-reverse }
@@ -28,17 +29,22 @@ small { color: var(--faint); font: 0.8rem var(--font-sans) }
 
 .slots .won { background: var(--paper) }
 
-.glue { display: grid; font-size: 0.9rem; text-align: center }
+.glue { grid-area: glue; display: grid; font-size: 0.9rem; text-align: center }
 .glue strong { color: var(--grip); font-size: 1.2rem }
 
+.count { grid-area: count; font-size: 0.9rem; text-align: center }
+.near { color: var(--snap); font-weight: 700 }
+
 @media (max-width: 1050px), (min-width: 540px) and (max-width: 1100px) and (max-height: 500px) {
-  .scoreboard { gap: 0.5rem; padding: 0.3rem 0.75rem 0 }
+  .scoreboard { gap: 0 0.5rem; padding: 0.3rem 0.75rem 0 }
   .score p { font-size: 0.9rem }
   .score strong, .glue strong { font-size: 1.05rem }
-  .glue, small { font-size: 0.75rem }
+  .glue, .count, small { font-size: 0.75rem }
   .slots span { max-width: 1rem }
 }
 
 @media (min-width: 540px) and (max-width: 1100px) and (max-height: 500px) {
-  .glue { white-space: normal }
+  .scoreboard { grid-template-areas: "yellow count white" "glue glue glue" }
+  .glue { display: block }
+  .count { white-space: normal }
 }

@@ -1,4 +1,4 @@
-// The race to ten pages, and the state of the glue.
+// The race to ten pages, the state of the glue, and the count to the snap.
 import ./column { Book }
 import ./game { Game, pages_to_win }
 import ./names
@@ -11,6 +11,7 @@ pub view Scoreboard(game: Game) {
       <span>"Glue bears " <strong>"{game.glue()}"</strong> " a page "</span>
       <small>{words.glue_note(game)}</small>
     </p>
+    <p class="count" class.near={game.threatened_row() is not none}>{words.snap_note(game)}</p>
     <Score book={:white} gained={game.gained.white}/>
   </div>
 }

@@ -3,7 +3,8 @@ import test_tabs { BrowserTab, css, open_tab, wait }
 import ./game { Move, Rules, game_after }
 import ./opponent { Level }
 import ./playing {
-  forecast, grips, headline, open_game, open_save, opening_grips, pick, scores, tuck,
+  count, forecast, grips, headline, idle, open_game, open_save, opening_grips, parting_game, pick,
+  scores, tuck,
 }
 import ./search
 
@@ -167,4 +168,71 @@ test "a save that names no rules keeps the original ones, until a new game" {
   expect saved_rules(tab) == :original
   for button in ["New game", "Start"] { tab.click(button) }
   expect saved_rules(tab) == :revised
+}
+
+fn glue(tab: BrowserTab) -> Text { tab.texts(css(".glue")).join(" ") }
+
+// Moves the clamp to the top four pages, or one row down from there.
+fn idle_on(tab: BrowserTab, moves: [Move]) {
+  for move in moves {
+    tab.press("c")
+    for _ in 0..6 { tab.press("up") }
+    if move == :clamp(1) { tab.press("down") }
+    tab.press("enter")
+  }
+}
+
+test "the count runs down to the snap, outlasts a reload, and comes back with Undo" {
+  set_time_limit(120s)
+  expect count(open_tab("/")) == "10 turns until the snap"
+  tab = open_game([])
+  tab.click("Mute")
+  idle_on(tab, idle(9))
+  expect count(tab) == "1 turn until the snap"
+  expect grips(tab) == "22 23 14 5 8 11 12 13 14 16 17 18 19"
+  idle_on(tab, [:clamp(0)])
+  wait(2s)
+  for _ in 0..2 {
+    expect count(tab) == "10 turns until the snap" and headline(tab) == "Yellow to move"
+    expect glue(tab) == "Glue bears 35 a page and weakens in 10 turns"
+    expect scores(tab) == "Yellow 1 of 10, White 1 of 10" and tab.count(css(".history li")) == 10
+    expect grips(tab) == "23 5 8 11 12 13 14 16 17 18 19"
+    tab.reload()
+  }
+
+  tab.click("Undo")
+  expect count(tab) == "1 turn until the snap" and headline(tab) == "White to move"
+  expect scores(tab) == "Yellow 0 of 10, White 0 of 10"
+}
+
+test "a reload keeps a riffle's glue, and Undo takes back the riffle with its pull" {
+  tab = open_game(parting_game + [Move.pull] + idle(9))
+  expect glue(tab) == "Glue bears 40 a page and weakens in 1 turn"
+  for _ in 0..9 { tab.press("u") }
+  expect glue(tab) == "Glue bears 40 a page and weakens in 10 turns"
+  expect grips(tab) == "1 2 3 4 5 6 7 8 9 10 11" and scores(tab) == "Yellow 1 of 10, White 5 of 10"
+  tab.press("u")
+  expect glue(tab) == "Glue bears 40 a page and weakens in 5 turns"
+  expect count(tab) == "9 turns until the snap" and scores(tab) == "Yellow 1 of 10, White 3 of 10"
+}
+
+test "a save from before the snap opens as it was, and plays on by the old rules" {
+  set_time_limit(120s)
+  four = `{"clamp":0},{"clamp":0},{"clamp":1},{"clamp":1}`
+  tab = open_save(`{"seed":1,"rival":"friend","moves":[` + "{four},{four},{four}]}")
+  tab.click("Mute")
+  for _ in 0..2 {
+    expect grips(tab) == "22 23 24 5 8 11 12 13 14 16 17 18 19"
+    expect scores(tab) == "Yellow 0 of 10, White 0 of 10" and tab.count(css(".history li")) == 12
+    expect count(tab) == "Old rules: no snap" and not tab.has_text(css("main"), "saved game")
+    for _ in 0..3 { tab.press("u") }
+    tab.reload()
+    idle_on(tab, idle(12)[9..])
+  }
+
+  for button in ["New game", "Start"] { tab.click(button) }
+  expect count(tab) == "10 turns until the snap"
+  revised = open_game(idle(12))
+  expect scores(revised) == "Yellow 1 of 10, White 1 of 10"
+  expect count(revised) == "8 turns until the snap"
 }

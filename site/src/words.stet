@@ -65,3 +65,8 @@ pub fn glue_note(game: Game) -> Text {
   turns = game.turns_until_glue_dries() else return "and gets no weaker"
   "and weakens in {turns.with_noun("turn", "turns")}"
 }
+
+pub fn snap_note(game: Game) -> Text {
+  turns = game.turns_until_snap() else return "Old rules: no snap"
+  "{turns.with_noun("turn", "turns")} until the snap"
+}
