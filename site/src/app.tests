@@ -131,6 +131,19 @@ test "the count and what's foretold are in view with the whole game, on a phone 
   }
 }
 
+test "the longest news of a snap, and a win by one, leave the whole game in view" {
+  set_time_limit(120s)
+  tab = open_screen(each(false, true))
+  (moves, seed) = each((trainee_moves(77, 22), u32(77)), (idle(100), u32(1)))
+  save_game(tab, moves, rival: :computer(:supervisor), seed: seed)
+  news = tab.texts(css(".news"))[0]
+  expect news.starts_with("The Supervisor counted") and news.contains("The snap traded")
+  for (width, height) in [(1280, 800), (568, 320)] + sideways_phones + upright_phones {
+    tab.resize(width, height)
+    expect_game_in_view(tab, width, height)
+  }
+}
+
 test "the report of a damaged save is on the first screen, and hides nothing of the game" {
   set_time_limit(120s)
   tab = open_screen(each(false, true))

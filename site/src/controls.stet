@@ -147,12 +147,14 @@ view Upshot(riffles: Bool, winner: Book?) {
 
 view Ending(winner: Book) {
   gained = session.position.gained
+  is_by_snap = session.turns.last()?.has_snap() == true
 
   <h2>"The {names.title(winner)} win"</h2>
   <p class="prompt">
+    if is_by_snap { "The snap won it. " }
     "They gained {words.pages(gained.of(winner))} to {gained.of(winner.rival())}"
     if gained.yellow == gained.white {
-      ", and a tie goes to the book that called the pull."
+      ", and a tie goes to the book that {if is_by_snap { "just moved" } else { "called the pull" }}."
     } else {
       ", in {session.position.turns_taken} turns."
     }

@@ -1,5 +1,5 @@
 import test_tabs { css, wait }
-import ./game { Rules }
+import ./game { Move, Rules }
 import ./playing {
   clinging_game, forecast, grips, headline, idle, open_game, opening_grips, parting_game, pick,
   scores, trainee_moves, tuck,
@@ -213,4 +213,48 @@ test "a pull's forecast says if a riffle would follow, whichever book could call
 test "it promises none if five contacts would be left, or under the original rules" {
   expect forecast(open_game(clinging_game)) == "A pull now would take 1 and lose 2"
   expect forecast(open_game(parting_game, rules: :original)) == "A pull now would take 2 and lose 0"
+}
+
+test "a turn's one entry tells of its snap and its riffle, and so does the news" {
+  (moves, seed, entry) = each(
+    (
+      idle(10),
+      u32(1),
+      "White clamped from Anvils to Cobblers. The snap traded Novak and Cobblers.",
+    ),
+    (
+      parting_game + [Move.pull],
+      u32(1),
+      "White pulled, took 2 pages and lost 0. That brought a riffle.",
+    ),
+    (clinging_game + [Move.pull], u32(1), "Yellow pulled, took 1 page and lost 2."),
+    (
+      trainee_moves(77, 22),
+      u32(77),
+      "White tucked Novak under Bakers. The snap traded Quinn and Glaziers, and brought a riffle.",
+    ),
+  )
+  tab = open_game(moves, seed: seed)
+  expect tab.texts(css(".news")) == [entry] and tab.texts(css(".history li"))[0] == entry
+  expect tab.count(css(".history li")) == moves.size
+}
+
+test "a game that was won by a snap says so, and one that was won by a later pull doesn't" {
+  (moves, seed, title, detail) = each(
+    (
+      idle(100),
+      u32(1),
+      "White",
+      "The snap won it. They gained 10 pages to 10, and a tie goes to the book that just moved.",
+    ),
+    (
+      trainee_moves(98, 200),
+      u32(98),
+      "Yellow",
+      "The snap won it. They gained 10 pages to 6, in 39 turns.",
+    ),
+    (idle(90) + [Move.pull], u32(1), "Yellow", "They gained 16 pages to 13, in 91 turns."),
+  )
+  tab = open_game(moves, seed: seed)
+  expect headline(tab) == "The {title} Pages win" and tab.texts(css(".prompt")) == [detail]
 }

@@ -3,7 +3,7 @@
 import json { Json }
 import ./column { Book }
 import ./deal { deal }
-import ./game { Game, Move, Rules }
+import ./game { Aftermath, Game, Move, Rules }
 import ./opponent { Level }
 
 // Who plays the White Pages.
@@ -32,6 +32,9 @@ pub data Turn { before: Game, move: Move } where before.allows(move)
 pub fn Turn.slid_leaf(self) -> Int? {
   if @move is :slide(row, _) { @before.column.leaves[row].id } else { none }
 }
+
+pub fn Turn.aftermath(self) -> Aftermath { @before.aftermath(@move) }
+pub fn Turn.has_snap(self) -> Bool { @aftermath().traded is not none }
 
 // `dropped_turn` is the turn to report as damaged, counting from 1.
 pub data Replay { turns: List<Turn>, game: Game, dropped_turn: Int? }

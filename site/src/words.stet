@@ -21,8 +21,19 @@ pub fn proposal(game: Game, move: Move) -> Text {
   }
 }
 
-// A move that was made, as in "You tucked Bakers under Novak."
+// A turn that was taken, with its snap and its riffle.
 pub fn report(turn: Turn, record: Record) -> Text {
+  aftermath = turn.aftermath()
+  move_report(turn, record) + match (aftermath.traded, aftermath.riffles) {
+    (some(leaves), true) => " The snap traded {pair(leaves)}, and brought a riffle."
+    (some(leaves), false) => " The snap traded {pair(leaves)}."
+    (none, true) => " That brought a riffle."
+    (none, false) => ""
+  }
+}
+
+// A move that was made, as in "You tucked Bakers under Novak."
+fn move_report(turn: Turn, record: Record) -> Text {
   game = turn.before
   who = player(game.to_move, record)
   tally = game.tally(game.to_move)
