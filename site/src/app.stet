@@ -10,6 +10,7 @@ import ./new_game { NewGame }
 import ./notes { Notes }
 import ./opponent
 import ./scoreboard { Scoreboard }
+import ./session
 import ./toolbar { Toolbar }
 
 // The computer chooses only from a finished search that looked as far ahead as its level does.
@@ -37,7 +38,7 @@ view Page() {
       <Scoreboard game={hand.shown}/>
       <div class="drawing">
         <Board game={hand.shown}/>
-        if hand.shown.winner is some(winner) { <Finale winner={winner}/> }
+        if session.scene is none and hand.shown.winner is some(winner) { <Finale winner={winner}/> }
       </div>
     </div>
     <div class="turn"><Controls on.new_game={@is_starting = true}/></div>

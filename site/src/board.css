@@ -13,3 +13,10 @@ svg {
 .movable { cursor: grab }
 .gauges { pointer-events: none; transition: opacity 0.3s 0.4s }
 .pulling .gauges { opacity: 0; transition: opacity 0.1s 0.65s }
+
+/* The numbers wait for the pages to reach their new rows. */
+.riffling .gauges { animation: appear 0.3s 0.45s backwards }
+
+@keyframes appear {
+  from { opacity: 0 }
+}

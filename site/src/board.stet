@@ -21,7 +21,8 @@ pub view Board(game: Game) {
   // On a narrow screen the spines are sliced off, so that the numbers stay large enough to read.
   <svg
     id="board"
-    class.pulling={session.pulling is not none}
+    class.pulling={session.scene?.beat == :heave}
+    class.riffling={session.scene?.beat == :riffle}
     viewBox="{-half_width} 0 {2.0 * half_width} {layout.height}"
     preserveAspectRatio="xMidYMid slice"
     role="group"

@@ -9,7 +9,7 @@ import ./session
 import ./words
 
 pub view Controls(on.new_game) {
-  game = session.pulling else session.position
+  game = session.scene?.game else session.position
 
   <section
     id="controls"
@@ -24,8 +24,8 @@ pub view Controls(on.new_game) {
         "Grip a white bundle until its strap turns red. Then pull, if it hasn't slipped away."
       }
     </p>
-    if session.pulling is not none {
-      <h2 class="heave">"Heave!"</h2>
+    if session.scene is some(scene) {
+      <h2 class="heave">{scene.beat.headline}</h2>
     } else if game.winner is some(winner) {
       <Ending winner={winner}/>
       <button class="primary" on.click={on.new_game()}>"Play again"</button>

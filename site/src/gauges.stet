@@ -10,7 +10,11 @@ const strap_width = 62.0
 pub view Teeth(column: Column, contact: Contact, is_threatened: Bool = false) {
   left = layout.contact_x(column, contact.row)
 
-  <g class="contact" class.threatened={is_threatened} transform="translate(0 {layout.seam_y(contact.row)})">
+  <g
+    class="contact"
+    class.threatened={is_threatened}
+    transform="translate(0 {layout.seam_y(contact.row)})"
+  >
     for tooth in 0..contact.overlap {
       <rect
         class="tooth"

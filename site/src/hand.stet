@@ -15,7 +15,7 @@ pub live can_confirm = @trial is some(move) and session.position.allows(move)
 // shown before its snap.
 pub live shown = match @trial {
   some(move) if @can_confirm and move != :pull => session.position.moved(move)
-  else => session.pulling else session.position
+  else => session.scene?.game else session.position
 }
 
 pub live aftermath: Aftermath? = match @trial {

@@ -3,12 +3,12 @@ import storage
 import ./game { Move }
 import ./opponent
 import ./record { Record, Rival, Turn }
+import ./scenes { Scene, scenes_of }
 import ./sound
 import ./thinking { think }
 
 // The computer waits this long, so that a player sees their own move before its answer.
 const courtesy = 800ms
-const pull_time = 1600ms
 
 live saved = storage.slot("game", Record { rules: :revised })
 pub live current = @saved.value
@@ -24,17 +24,17 @@ pub live is_under_way = not @turns.is_empty() and @position.winner is none
 pub live is_unreadable = @saved.is_unreadable and @saved.found is none
 pub live dropped_turn = @replay.dropped_turn
 
-var latest_pull: Turn? = none
+var latest_turn: Turn? = none
+var latest_scene: Scene? = none
 
-// While a pull plays out on the screen, this is the position that it was called in. It lapses if
-// the game changes under it.
-pub live pulling = if heave.running and @latest_pull == @turns.last() {
-  @latest_pull?.before
+// What's on the screen while a turn plays out. It lapses if the game changes under it.
+pub live scene = if play_out.running and @latest_turn == @turns.last() {
+  @latest_scene
 } else {
   none
 }
 
-live is_open = @position.winner is none and @pulling is none
+live is_open = @position.winner is none and @scene is none
 
 // This is the computer's level while it's the computer's turn.
 pub live thinker = if @is_open { @current.computer_for(@position.to_move) } else { none }
@@ -54,16 +54,22 @@ task answer {
   }
 }
 
-action heave() {
+pub fn reduces_motion() -> Bool { Window.matches_media("(prefers-reduced-motion: reduce)") }
+
+action play_out() {
   restart if running
 
-  @latest_pull = @turns.last()
-  await sleep(pull_time)
+  turn = @turns.last() else return
+  @latest_turn = turn
+  for next in scenes_of(turn, reduces_motion()) {
+    @latest_scene = next
+    await sleep(next.beat.time)
+  }
 }
 
 fn make(move: Move) {
   @saved.set(@current.followed_by(move))
-  if move == :pull { heave() }
+  play_out()
   sound.play(move)
 }
 

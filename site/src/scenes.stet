@@ -1,0 +1,33 @@
+// The scenes in which a pull, a snap or a riffle plays out on the screen, once its turn is saved.
+import ./game { Game }
+import ./record { Turn }
+
+// `is_slow` is for a beat in which the pages glide slowly enough to be followed.
+pub table Beat | headline: Str | time: Duration | is_slow: Bool {
+  heave        | "Heave!"      | 1600ms         | false
+  taut         | "Snap!"       | 700ms          | false
+  trade        | "Snap!"       | 900ms          | true
+  parted       | "Riffle!"     | 800ms          | false
+  riffle       | "Riffle!"     | 1000ms         | true
+}
+
+pub data Scene { beat: Beat, game: Game }
+
+pub fn scenes_of(turn: Turn, reduces_motion: Bool) -> List<Scene> {
+  var scenes = List<Scene>()
+  if turn.move == :pull { scenes.push(Scene { beat: :heave, game: turn.before }) }
+  if reduces_motion { return scenes }
+
+  moved = turn.before.moved(turn.move)
+  snapped = moved.snapped()
+  if moved.is_snap_due() {
+    scenes.extend([Scene { beat: :taut, game: moved }, Scene { beat: :trade, game: snapped }])
+  }
+
+  if snapped.is_riffle_due() {
+    if turn.move == :pull { scenes.push(Scene { beat: :parted, game: snapped }) }
+    scenes.push(Scene { beat: :riffle, game: snapped.riffled() })
+  }
+
+  scenes
+}
