@@ -1,6 +1,6 @@
 import ./deal { deal }
-import ./game { allowed_moves, drying_game, endgame, game_after, late_game }
-import ./playing { trainee_moves }
+import ./game { allowed_moves, drying_game, endgame, game_after, late_game, snap_endgame }
+import ./playing { idle, trainee_moves }
 
 test "a winning pull comes first, and nothing follows it" {
   best = tips(search.finished(late_game(:yellow, 8), foresight))[0]
@@ -41,6 +41,20 @@ test "a tip wins or loses just when the rules make that sure, and no better end 
   offered = tips(search.finished(game, foresight))
   expect offered[0].winner == sure_winner(game, 3)
   for tip in offered { expect tip.winner == sure_winner(game.after(tip.move), 2) }
+}
+
+test "a tip foresees a snap that ends the game within its three turns" (seed: u32) {
+  game = snap_endgame(seed)
+  offered = tips(search.finished(game, foresight))
+  expect offered[0].winner == sure_winner(game, 3)
+  for tip in offered { expect tip.winner == sure_winner(game.after(tip.move), 2) }
+}
+
+test "a snap takes a page and loses one, so it leaves a tip's profit as it was" {
+  tip = tip_for(game_after(1, idle(9)), :clamp(0))
+  pulls = tip.sequel.filter(turn => turn.move == :pull).map(turn => turn.before.tally(:white))
+  expect tip.sequel[0].before.gained.white == 1
+  expect tip.profit == pulls.sum(tally => tally.takes - tally.loses)
 }
 
 fn value_of(found: Search, move: Move) -> Int? {

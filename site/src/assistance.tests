@@ -1,7 +1,7 @@
 import test_tabs { css, open_tab, wait }
 import ./deal
 import ./game { Move }
-import ./playing { forecast, headline, open_game, scores }
+import ./playing { forecast, headline, idle, open_game, scores }
 
 import ./search
 
@@ -59,4 +59,13 @@ test "a tip's promise comes true when its turns are played out" {
   tab = open_game([Move.clamp(16), tip.move] + tip.sequel.map(turn => turn.move))
   expect tab.count(css(".book-white .won")) - tab.count(css(".book-yellow .won")) == tip.profit
   expect tab.count(css(".history li")) == 4
+}
+
+test "at nine all, with one turn until the snap, all three tips say that they win" {
+  tab = open_game(idle(99))
+  tab.click("Directory assistance")
+  wait(1s)
+  expect tab.texts(css(".outcome")) == ["wins", "wins", "wins"]
+  tab.click(css(best_tip))
+  expect forecast(tab).ends_with(", and White would win")
 }

@@ -1,8 +1,8 @@
 import test_tabs { BrowserTab, css, open_tab, role, wait }
-import ./game { Game, Move, game_after }
+import ./game { Game, Move, Rules, game_after }
 import ./playing {
-  grips, headline, open_game, open_save, opening_grips, short_game, short_grips, trainee_moves,
-  tuck,
+  count, grips, headline, idle, open_game, open_save, opening_grips, short_game, short_grips,
+  trainee_moves, tuck,
 }
 import ./record { Rival }
 
@@ -129,4 +129,18 @@ test "only a move, an Undo or a new game clears a report, and then in every tab"
   for shown in [tab, other] {
     expect alerts(shown) == if is_cleared { [] } else { [report] }
   }
+}
+
+test "a damaged save keeps its rules and its report through the computer's tenth move and a reload" {
+  (rules, note) =
+    each((Rules.revised, "10 turns until the snap"), (Rules.original, "Old rules: no snap"))
+  tab = open_game(idle(9) + [Move.slide(0, :withdraw)], rival: :computer(:trainee), rules: rules)
+  wait(5s)
+  tab.reload()
+  expect tab.count(css(".history li")) == 10 and count(tab) == note and alerts(tab) == [dropped(10)]
+}
+
+test "moves after a win by the snap are damage, though an old game of that length is sound" {
+  expect alerts(open_game(idle(101))) == [dropped(101)]
+  expect alerts(open_game(idle(101), rules: :original)) == []
 }

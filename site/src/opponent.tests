@@ -1,10 +1,11 @@
 import ./column { Book, Both }
 import ./deal { deal }
-import ./game { even_trade, late_game, tense_game }
+import ./game { even_trade, game_after, late_game, tense_game }
+import ./playing { idle }
 
 fn winner_between(levels: Both<Level>, seed: u32) -> Book? {
   var game = deal(seed)
-  while game.turns_taken < 200 {
+  while game.turns_taken < 190 {
     level = levels.of(game.to_move)
     move = choose(search.finished(game, level.foresight, pulls: :paying), level, seed) else break
     game = game.after(move)
@@ -39,4 +40,21 @@ test "the operator usually beats the trainee, and their games end" {
   winners = List.filled_by(10, seed => winner_between(levels, u32(seed)))
   expect winners.all(winner => winner is not none)
   expect winners.count(winner => winner == :white) >= 8
+}
+
+test "every level takes a win by the snap, and not a pull that would lose" {
+  level = each(Level.trainee, Level.operator, Level.supervisor)
+  game = game_after(1, idle(99))
+  found = search.finished(game, level.foresight, pulls: :paying)
+  expect game.after(:pull).winner == :yellow
+  for seed in 0..50 {
+    move = choose(found, level, u32(seed)) else panic("the game isn't over")
+    expect move != :pull and game.after(move).winner == :white
+  }
+}
+
+test "games between two operators end by turn 190" {
+  set_time_limit(120s)
+  levels = Both { yellow: Level.operator, white: Level.operator }
+  for seed in 0..100 { expect winner_between(levels, u32(seed)) is not none }
 }

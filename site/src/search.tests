@@ -1,5 +1,6 @@
 import ./deal { deal }
 import ./game { Tally, allowed_moves, even_trade, game_after, late_game, lopsided_game, tense_game }
+import ./playing { idle, parting_game }
 
 test "a pull pays if it takes more than it loses" {
   expect pull_pays(tense_game(:yellow))
@@ -41,4 +42,11 @@ test "pruning changes no plan's value" {
   for plan in finished(game, 3, pulls: pulls).plans {
     expect plan.value == -plain_value(game.after(plan.move), 2, pulls)
   }
+}
+
+test "a search values a position as its snap or its riffle leaves it" {
+  (game, move) =
+    each((game_after(1, idle(9)), Move.clamp(0)), (game_after(1, parting_game), Move.pull))
+  value = finished(game, 1).plans.first_where(plan => plan.move == move)?.value
+  expect value == -estimate(game.after(move)) and value != -estimate(game.moved(move))
 }

@@ -236,3 +236,10 @@ test "a save from before the snap opens as it was, and plays on by the old rules
   expect scores(revised) == "Yellow 1 of 10, White 1 of 10"
   expect count(revised) == "8 turns until the snap"
 }
+
+test "at nine all, the trainee doesn't pull, and wins by the snap" {
+  tab = open_game(idle(99), rival: :computer(:trainee))
+  wait(5s)
+  expect headline(tab) == "The White Pages win" and tab.has_text(css(".prompt"), "The snap won it.")
+  expect scores(tab) == "Yellow 10 of 10, White 10 of 10" and tab.count(css(".history li")) == 100
+}
