@@ -3,9 +3,12 @@ import widgets/dialog
 import widgets/shortcuts
 import ./column { clamp_span }
 import ./example { Example }
-import ./game { dry_glue, fresh_glue, glue_step, turns_per_glue_step }
+import ./game {
+  dry_glue, fewest_contacts, fresh_glue, glue_step, turns_per_glue_step, turns_per_snap,
+}
 import ./grip { clamp_weight }
 import ./keys
+import ./session
 
 pub view Help(on.close) {
   <dialog.Dialog class="help" aria-label="How to play" on.close={on.close()}>
@@ -42,10 +45,33 @@ pub view Help(on.close) {
       </li>
     </ul>
     <p>"Click a page or your clamp to try a move, or drag it to move at once."</p>
+    <h3>"The snap"</h3>
+    <p>
+      "When {turns_per_snap} turns in a row pass without a page changing books, the rope snaps taut "
+      "straight after the last of them. The two pages at the highest grip trade books, whatever the "
+      "glue, and of equal grips the lowest in the column is taken. They keep their rows and go to the "
+      "first depth, and each book gains a page. A pull or a snap restarts the count. With three turns "
+      "or fewer left, arrows point at the contact that it would take."
+    </p>
+    <h3>"The riffle"</h3>
+    <p>
+      "When a pull or a snap leaves fewer than {fewest_contacts} contacts, and no winner, the books "
+      "are riffled together. They lay one page each in turn, starting with the book that has the top "
+      "page. Each keeps its order, and the thicker one's spare pages lie at the foot. Every page goes "
+      "to the first depth, while clamps and scores stay. The glue bears {fresh_glue} again, and its "
+      "timetable starts over. Neither a snap nor a riffle takes a turn."
+    </p>
+    if session.position.rules == :original {
+      <p>
+        <b>"This game was begun under the old rules, so it has no snap and no riffle."</b>
+        " A new game has both."
+      </p>
+    }
     <h3>"Winning"</h3>
     <p>
       "The first book to steal ten pages in all wins. If one pull takes both there, the higher total "
-      "wins, and a tie goes to the caller."
+      "wins, and a tie goes to the caller. A snap's page counts too, and ten all then goes to the book "
+      "that just moved."
     </p>
     <details>
       <summary>"Keys"</summary>
