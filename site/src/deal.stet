@@ -9,6 +9,7 @@ const fewest_bundles = 13
 // The same seed always gives the same opening.
 pub fn deal(seed: u32, rules: Rules = :revised) -> Game {
   claim result.turns_taken == 0 and result.winner is none and result.rules == rules
+  claim result.quiet_turns == 0
   claim every bundle in result.bundles() { not bundle.tears() }
 
   var books = List.filled_by(leaf_count, row => Book.all[row % 2])

@@ -129,6 +129,14 @@ pub fn Game.allows(self, move: Move) -> Bool {
   }
 }
 
+// Why a game ends: a page is gained at least every ten turns, and the nineteenth makes a winner.
+pub spec fn is_on_schedule(game: Game) -> Bool {
+  game.rules == :original
+    or (game.quiet_turns < 10
+      and game.turns_taken <= 10 * (game.gained.yellow + game.gained.white) + game.quiet_turns
+      and game.turns_taken <= 190)
+}
+
 // Every turn goes through here, whether it's a player's, the opponent's or only imagined.
 pub fn Game.after(self, move: Move) -> Game {
   require @allows(move)
@@ -136,6 +144,40 @@ pub fn Game.after(self, move: Move) -> Game {
   // Every move takes one turn, even a pull, and neither a snap nor a riffle takes one.
   claim result.to_move != @to_move
   claim result.turns_taken == @turns_taken + 1 and result.rules == @rules
+
+  // A snap follows the tenth quiet move, and nothing else. It gives each book a page.
+  spec moved = @moved(move)
+  spec snaps = @rules == :revised and move != :pull and @quiet_turns >= 9
+  claim result.quiet_turns == if snaps or move == :pull { 0 } else { @quiet_turns + 1 }
+  claim every book: Book {
+    result.gained.of(book) == moved.gained.of(book) + if snaps { 1 } else { 0 }
+  }
+
+  // A riffle follows a pull or a snap that leaves fewer than five contacts and no winner, and
+  // nothing else. It makes the glue fresh.
+  spec parted = if snaps { snap.traded(moved.column, moved.snap_row()) } else { moved.column }
+  spec riffles = @rules == :revised
+    and (snaps or move == :pull)
+    and result.winner is none
+    and grip.contacts(parted).size < 5
+  claim result.column == if riffles { riffle.riffled(parted) } else { parted }
+  claim result.riffled_at == if riffles { result.turns_taken } else { @riffled_at }
+  claim if riffles {
+    result.glue() == 40 and result.turns_until_glue_dries() == 10
+  }
+
+  // With neither, as always under the original rules, a turn is just its move.
+  claim snaps or riffles or result == moved
+
+  // Nobody can pass.
+  claim result.column != @column or result.gained != @gained
+
+  // A tie goes to the book that just moved.
+  claim if result.gained.yellow == result.gained.white and result.winner is some(book) {
+    book == @to_move
+  }
+
+  claim if is_on_schedule(self) { is_on_schedule(result) }
 
   @moved(move).snapped().riffled()
 }
@@ -218,6 +260,7 @@ pub fn Game.is_snap_due(self) -> Bool {
 pub fn Game.snap_row(self) -> Row {
   require @winner is none
   claim some(result) == snap.tightest_row(@column)
+  claim never panics
 
   snap.tightest_row(@column) else panic("both books have pages until one has won")
 }
@@ -271,6 +314,28 @@ pub fn Game.riffled(take self) -> Game {
 pub fn Game.aftermath(self, move: Move) -> Aftermath {
   require @allows(move)
 
+  // The turn then does just what was said.
+  claim if @after(move) returns now {
+    result.winner == now.winner
+      and result.riffles == (now.riffled_at == now.turns_taken)
+      and (result.traded is none) == (move == :pull or now.gained == @gained)
+  }
+
+  // The two pages that are named change books, and no others do.
+  claim if @after(move) returns now {
+    if result.traded is some((upper, lower)) {
+      column = @moved(move).column
+      any row in 1..leaf_count {
+        column.leaves[row - 1] == upper
+          and column.leaves[row] == lower
+          and upper.book != lower.book
+          and every book: Book {
+            order_of(now.column.leaves, book) == order_of(snap.traded(column, row).leaves, book)
+          }
+      }
+    }
+  }
+
   moved = @moved(move)
   traded: (Leaf, Leaf)? = if moved.is_snap_due() { moved.snap_pages() } else { none }
   snapped = moved.snapped()
@@ -280,6 +345,10 @@ pub fn Game.aftermath(self, move: Move) -> Aftermath {
 // Whether a pull here would bring a riffle. That's the same whichever book calls it, so this also
 // answers for a pull that only the other book could call.
 pub fn Game.pull_riffles(self) -> Bool {
+  claim if @allows(:pull) {
+    if @after(:pull) returns now { result == (now.riffled_at == now.turns_taken) }
+  }
+
   caller = if @allows(:pull) { self } else { Game { ..self, to_move: @to_move.rival() } }
   caller.allows(:pull) and caller.aftermath(:pull).riffles
 }

@@ -58,7 +58,11 @@ pub fn endgame(seed: u32) -> Game {
 // A deal with some pages tucked, within three turns of a snap that takes both books to nine or ten.
 pub fn snap_endgame(seed: u32) -> Game {
   gained = 8 + Int(seed % 2)
-  Game { ..endgame(seed), quiet_turns: 7 + Int(seed / 2 % 3), gained: Both { yellow: gained, white: gained } }
+  Game {
+    ..endgame(seed),
+    quiet_turns: 7 + Int(seed / 2 % 3),
+    gained: Both { yellow: gained, white: gained },
+  }
 }
 
 // This is listed apart from the search's own moves, so that it can check them.

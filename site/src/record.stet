@@ -3,7 +3,7 @@
 import json { Json }
 import ./column { Book }
 import ./deal { deal }
-import ./game { Aftermath, Game, Move, Rules }
+import ./game { Aftermath, Game, Move, Rules, is_on_schedule }
 import ./opponent { Level }
 
 // Who plays the White Pages.
@@ -34,7 +34,12 @@ pub fn Turn.slid_leaf(self) -> Int? {
 }
 
 pub fn Turn.aftermath(self) -> Aftermath { @before.aftermath(@move) }
-pub fn Turn.has_snap(self) -> Bool { @aftermath().traded is not none }
+
+pub fn Turn.has_snap(self) -> Bool {
+  claim if @aftermath() returns aftermath { result == (aftermath.traded is not none) }
+
+  @move != :pull and @before.turns_until_snap() is some(turns) and turns <= 1
+}
 
 // `dropped_turn` is the turn to report as damaged, counting from 1.
 pub data Replay { turns: List<Turn>, game: Game, dropped_turn: Int? }
@@ -55,8 +60,15 @@ pub fn Record.replay(self) -> Replay {
     turn.before.after(turn.move) == (made.get(at + 1)?.before else result.game)
   }
 
+  // Whatever the players do, a game under the revised rules has a winner by turn 190.
+  claim if @rules == :revised {
+    made.size <= 190 and (made.size < 190 or result.game.winner is not none)
+  }
+
   var game = deal(@seed, rules: @rules), turns = List<Turn>()
   for move in @moves {
+    invariant game.rules == @rules and is_on_schedule(game)
+
     if not game.allows(move) { break }
     turns.push(Turn { before: game, move })
     game = game.after(move)
