@@ -49,7 +49,10 @@ pub fn choose(search: Search, level: Level, seed: u32) -> Move? {
   // The luck depends on the turn, so that taking a move back doesn't roll the dice again.
   var rng = random.new(Int(seed) + search.game.turns_taken)
   var choice: Move? = none, best = 0
-  for plan in search.plans {
+  for at, plan in search.plans {
+    invariant not search.plans[..at].any(earlier => earlier.move == :pull)
+      or game.after(:pull).winner != me
+
     // A later win is worth nearly as much, so whim alone could put this one off.
     if plan.move == :pull and search.game.after(:pull).winner == search.game.to_move {
       return :pull
