@@ -81,11 +81,7 @@ view Trying(move: Move) {
       <Upshot riffles={aftermath.riffles} winner={aftermath.winner}/>
     </p>
   } else {
-    <Forecast
-      when={if move == :pull { "This pull" } else { "A pull after this" }}
-      game={hand.shown}
-      book={session.position.to_move}
-    />
+    <Forecast when={forecast_subject(move)} game={hand.shown} book={session.position.to_move}/>
   }
   <div class="buttons">
     <button on.click={hand.cancel()}>"Cancel"</button>
@@ -93,6 +89,13 @@ view Trying(move: Move) {
       "Make this move"
     </button>
   </div>
+}
+
+// A tenth move is followed by its snap, so until the clamp in hand has left its row, the only pull
+// to foretell is one in place of it.
+fn forecast_subject(move: Move) -> Str {
+  if move == :pull { return "This pull" }
+  if session.position.turns_until_snap() == 1 { "A pull now" } else { "A pull after this" }
 }
 
 view SlideChoice(row: Row, chosen: Slide) {

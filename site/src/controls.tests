@@ -150,7 +150,9 @@ fn hands_over(game: Game) -> Bool {
 
 test "a tenth move on trial shows its grips before the snap, and names the two pages" {
   tab = open_game(idle(9))
-  for button in ["Move clamp", "Raise"] { tab.click(button) }
+  tab.click("Move clamp")
+  expect forecast(tab) == "A pull now would take 0 and lose 1"
+  tab.click("Raise")
   expect headline(tab) == "Clamp from Anvils to Cobblers"
   expect grips(tab) == "22 23 4 5 8 11 12 13 14 16 17 18 19"
   expect forecast(tab) == "The snap would trade Novak and Cobblers"
