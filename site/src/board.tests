@@ -1,5 +1,6 @@
 import test_tabs { BrowserTab, css, open_tab, wait }
-import ./game { Move, game_after }
+import ./deal { deal }
+import ./game { Move, Rules, game_after }
 import ./playing { grips, idle, open_game, pick, trainee_moves }
 
 with test_tabs
@@ -106,9 +107,10 @@ test "a contact's teeth leave both clamps' numbers whole" {
   expect covered_texts(tab, "#board", ":is(.contact, .clamp) text") == []
 }
 
-// Each turn tucks the highest page that can go deeper, so forty leave every page at its deepest.
+// Each turn tucks the highest page that can go deeper, so forty leave every page at its deepest,
+// if no snap comes.
 fn tucks(turns: Int) -> List<Move> {
-  var game = game_after(1, []), moves = List<Move>()
+  var game = deal(1, rules: :original), moves = List<Move>()
   for _ in 0..turns {
     row = game.column.leaves.find_where(leaf => leaf.book == game.to_move and leaf.depth < 3)
     move = Move.slide(row else panic("no page can go deeper"), :tuck)
@@ -121,7 +123,7 @@ fn tucks(turns: Int) -> List<Move> {
 
 test "nothing is drawn over a word or a number, wherever either clamp is among the deepest pages" {
   set_time_limit(120s)
-  tab = open_game(tucks(40) + each(List<Move>(), List.filled(1, Move.clamp(0))))
+  tab = open_game(tucks(40) + each(List<Move>(), List.filled(1, Move.clamp(0))), rules: :original)
   (width, height) = each((1280, 800), (360, 740), (667, 375))
   tab.resize(width, height)
   tab.set_reduced_motion(true)
@@ -139,7 +141,8 @@ test "nothing is drawn over a word or a number, wherever either clamp is among t
 test "once the page has settled, nothing on the desk covers a number at any stage of a game" {
   set_time_limit(120s)
   (seed, turns) = each((u32(2), 18), (u32(1), 200), (u32(30), 200))
-  tab = open_game(trainee_moves(seed, turns), seed: seed)
+  rules = each(Rules.original, Rules.revised)
+  tab = open_game(trainee_moves(seed, turns, rules: rules), seed: seed, rules: rules)
   (width, height) = each((1280, 800), (360, 740))
   tab.resize(width, height)
   wait(6s)
@@ -214,6 +217,7 @@ test "the board draws the position early in a game, late in it and at its end" {
 }
 
 test "with three turns or fewer until the snap, the contact that it would take is marked" {
+  set_time_limit(120s)
   turns = each(0, 6, 7, 9, 10, 16, 17, 100)
   tab = open_game(idle(turns))
   expected: List<Text> = if turns is 7 | 9 | 17 { ["23"] } else { [] }
@@ -235,6 +239,7 @@ test "the mark follows a move on trial, and names its pages for a screen reader"
 }
 
 test "the mark's arrows cover no page, grip, strap or clamp" {
+  set_time_limit(120s)
   tab = open_game(each(idle(9), tucks(9)))
   (width, height) = each((1280, 800), (360, 740), (667, 375))
   tab.resize(width, height)

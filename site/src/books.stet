@@ -52,7 +52,7 @@ pub view Sheet(leaf: Leaf, pose: Pose, is_tearing: Bool, ...g) {
         class="print"
         d="M{pose.side * 70.0} {pose.y - 3.0} H{pose.side * (6.0 - pose.reach)} m0 6 H{pose.side * 70.0}"
       />
-      <text class="heading" x={pose.side * 126.0} y={pose.y}>{names.heading(leaf)}</text>
+      <text class="heading" x={pose.side * 128.0} y={pose.y}>{names.heading(leaf)}</text>
       if is_stolen(leaf) {
         <rect
           class="tape"
