@@ -13,6 +13,12 @@ Click one of your pages, or your clamp, to see what a move would do before you m
 to move at once. *Directory assistance* searches for the most profitable orderings, and *Rules* has
 a worked example and the keys. The game is kept in the browser.
 
+The turns until the snap are always beside the glue. With three or fewer left, arrows point at the
+contact that it would take. A tenth move on trial shows its grips before the snap, with 0 turns
+left, and names the two pages. It also says if a riffle or a win would follow, and a pull's forecast
+says so of a riffle even if only the other book could call that pull. A snap or a riffle then plays
+out for a second or two, in which nobody can move, unless you've asked for reduced motion.
+
 On a phone on its side, which is any window from 540 to 1100 pixels wide and at most 500 high, the
 column fills the height, with the scores and the turn's controls beside it. The rest may need a
 scroll.
@@ -30,7 +36,8 @@ scroll.
   the first depth.
 - **The first book to gain ten pages wins.** That's ten stolen in all, and losses aren't subtracted.
 - **If one pull takes both books to ten**, the higher total wins, and a tie goes to the caller.
-- **A binding bears 40 a page**, and 5 less after every ten turns, down to 10.
+- **A binding bears 40 a page**, and 5 less after every ten turns, down to 10. That's counted from
+  the deal, or from the latest riffle.
 - **The snap.** When ten turns in a row pass without a page changing books, the rope snaps taut
   straight after the tenth move. A pull or a snap restarts the count, so a pull on the tenth turn
   brings no snap.
@@ -38,8 +45,8 @@ scroll.
     grips, the lowest in the column is taken.
   - They keep their rows and go to the first depth. Each book gains one page, which can win the
     game. Ten all goes to the book that just moved.
-- **The riffle.** When a pull or a snap leaves fewer than five contacts, and no winner, the books are
-  riffled together at once. Nothing else brings a riffle.
+- **The riffle.** When a pull or a snap leaves fewer than five contacts, and no winner, the books
+  are riffled together at once. Nothing else brings a riffle.
   - From the top, the books lay one page each in turn, starting with the book that has the top page.
     Each keeps its order, and the thicker book's spare pages lie at the foot.
   - Every page goes to the first depth. Clamps keep their rows, and scores stay.
@@ -62,18 +69,21 @@ from just before that move. The first screen says which, and from what turn, and
 reader. The sentence stays until a person makes a move, uses Undo or starts a game. It outlasts the
 computer's move and a reload, and shows in every tab.
 
-Damage that leaves a legal game, such as a lost list of moves, can't be told from a sound save.
+Damage that leaves a legal game, such as a lost list of moves, can't be told from a sound save. A
+save that has lost the name of its rules is taken for an old one.
 
 ## What's proved
 
-These hold for every position and move.
+These hold for every position and move. What they say of a move is about the move itself, before any
+snap or riffle.
 
 - **A move is allowed just when the rules above say so**, and nobody can pass.
 - **A tuck, a withdrawal or a clamp's move does what was asked, and nothing else.** A page goes one
   notch, and trades rows with a rival page that's in its way. No other page changes its depth or its
   book, and a player moves only their own clamp.
 - **Pages of one book never pass through each other.** A tuck, a withdrawal or a clamp's move leaves
-  each book's pages in the same order, and a pull leaves every page in its row.
+  each book's pages in the same order, and so does a riffle. A pull or a snap leaves every page in
+  its row.
 - **There are always twenty pages.** Each book has its ten, plus those that it has stolen, less
   those stolen from it.
 - **Every contact has a grip, which is a positive whole number:** its overlap times the weight
@@ -81,15 +91,28 @@ These hold for every position and move.
 - **A pull steals just the bundles that are held more tightly than they can bear**, leaves them at
   the first depth, and scores just what was counted beforehand. No other move scores. The list of
   bundles has each page once, in the bundle by which a pull judges it.
-- **Every move takes one turn**, even a pull, and the glue weakens by the timetable above.
+- **A snap follows just the tenth move in a row that takes no page.** It trades the two pages at the
+  highest grip, or the lowest of equal grips, leaves them at the first depth and gives each book
+  one. There's always a contact for it to take. Until a riffle, no other page or clamp changes.
+- **A riffle follows just a pull or a snap that leaves fewer than five contacts and no winner.** It
+  lays the pages as the rule above says, at the first depth, and makes the glue fresh. No page is
+  made or lost or changes books, and clamps and scores stay.
+- **Neither comes under the old rules**, where a turn is just its move.
+- **Under the new rules, any replay that reaches turn 190 has a winner**, and none goes further.
+  Every position of a game on the page comes from a replay.
+- **What's foretold for an allowed move is what its turn does:** whether there's a snap, which two
+  pages it trades, whether there's a riffle, and who wins. Putting that into words is only tested.
+- **Every move takes one turn**, even a pull, and a snap or a riffle takes none. The glue weakens by
+  the timetable above.
 - **A game is won exactly when a book has gained ten pages**, and never by the book with fewer. A
-  tie goes to the caller.
+  tie goes to the book that just moved.
 - **The opponent chooses a pull only if it wins the game or takes more pages than it loses.** So its
   pull never hands over the game. It only ever chooses a move that's allowed. From a finished
   search, it has a move in any game that isn't over, and **always takes a pull that wins**.
 - **A finished search has tried every first move that's allowed**, though the opponent's leaves out
   a pull that doesn't pay. No tip is offered ahead of a move that the search values more.
-- **A replay makes a saved game's moves in order**, up to the first that isn't allowed.
+- **A replay makes a saved game's moves in order and by its own rules**, up to the first that isn't
+  allowed.
 - **A replay that leaves out a move reports that move's number.** One that leaves out none reports
   only a number that the save was already keeping. The computer's move keeps that number in the
   save, and a person's move clears it.
@@ -109,16 +132,23 @@ compiler can't prove them.
 
 - **All that the page shows.** Page tests compare the numbers, lists and positions with answers
   worked out by hand, and with the rules' own answers at four points in each of eight games.
+- **That whole games go as these rules say**, under the old rules and the new. They're compared turn
+  by turn with a plain model.
+- **That an old save gets the old rules**, and keeps them through Undo and a reload, and that a new
+  game or a first visit gets the new ones.
+- **That the pages are seen to trade and riffle**, or don't move with reduced motion, and that the
+  arrows cover nothing.
 - **That each grip, strap and clamp's number can be read.** Nothing on the board is drawn over one,
   on a desktop or a phone held either way, and test/legible.py looks for its ink in a picture of one
-  position. The numbers do fade during a pull, and the result is stamped over some of them for five
-  seconds when a game ends.
+  position. The numbers do fade during a pull or a riffle, and the result is stamped over some of
+  them for five seconds when a game ends.
 - **The values that the search gives to moves**, and so whether the opponent and the advice are any
   good. A search of three turns is compared with one that doesn't prune. In a position where each
   foresight finds a different move, the levels play those of one, two and four turns.
 - **That a tip which says "wins" or "loses" is right**, whatever the rival does. It's compared with
-  a search of the rules alone, in drawn endgames.
-- That the computer answers at all, that the three tips differ, and a tip's sequel and profit.
+  a search of the rules alone, in drawn endgames, with and without a snap in sight.
+- That the computer answers at all and takes a win by a snap, that the three tips differ, and a
+  tip's sequel and profit.
 - That a deal has each page once, and that a replay starts from its own deal.
 - That the keys make each kind of move, and reach all the sums. A held key changes the game just as
   one press does, and Enter after a move's key makes that move or nothing.
@@ -129,7 +159,9 @@ compiler can't prove them.
 - **That a phone on its side shows the whole game without scrolling**, at six sizes and at each
   stage of a turn, and that both dialogs can be used. Down to a height of 360 pixels, each number on
   the board is at least 58% of its size in a window of 1280 by 800.
-- Dragging, Undo, saving, two tabs at once and the layout on an upright phone.
+- **That an upright phone does too**, at 360 by 740, 375 by 667 and 390 by 844, even with a two-line
+  forecast or the news of a snap and a riffle.
+- Dragging, Undo, saving and two tabs at once.
 
 The sounds run in the tests, but nobody has listened to them.
 
@@ -139,16 +171,17 @@ It's all in site/src.
 
 | Part | Files |
 |-|-|
-| The rules, with no vars or views | column, grip, game, deal, record |
+| The rules, with no vars or views | column, grip, snap, riffle, game, deal, record |
 | The search, likewise | search, opponent, advice |
-| State and input | session, thinking, hand, drag, keys, motion, sound |
+| State and input | session, thinking, hand, drag, keys, scenes, motion, sound |
 | The drawing | layout, board, books, clamp, gauges, finale |
 | The rest of the page | app, scoreboard, controls, toolbar, notes, sums, history, assistance, new_game, help, example |
 | Wording | names, words |
 
 It uses Stet's look and icons, and the dialog, tabs and shortcuts widgets. These parts were left.
 
-- extra/sortable reorders an HTML list freely, while a page here is SVG and moves one step by a rule.
+- extra/sortable reorders an HTML list freely, while a page here is SVG and moves one step by a
+  rule.
 - extra/data_table has no table to draw. The turns are a list of sentences, and the sums two lines.
 - Tooltips would cover the numbers beside a bundle, so its sums have a fixed place.
 - Toasts go away, while the last move has to stay in view for as long as a player thinks. They also
