@@ -98,8 +98,8 @@ snap or riffle.
   lays the pages as the rule above says, at the first depth, and makes the glue fresh. No page is
   made or lost or changes books, and clamps and scores stay.
 - **Neither comes under the old rules**, where a turn is just its move.
-- **Under the new rules, any replay that reaches turn 190 has a winner**, and none goes further.
-  Every position of a game on the page comes from a replay.
+- **Under the new rules, a game has a winner by turn 190**, whatever its deal and its moves. That's
+  proved of a saved game's replay, which is how the page finds its position.
 - **What's foretold for an allowed move is what its turn does:** whether there's a snap, which two
   pages it trades, whether there's a riffle, and who wins. Putting that into words is only tested.
 - **Every move takes one turn**, even a pull, and a snap or a riffle takes none. The glue weakens by
