@@ -1,6 +1,6 @@
 # Leaves That Will Not Part
 
-A tug-of-war between two interleaved phone books, against the computer at three levels or against a
+A tug-of-war between two interleaved phone books, against the computer at four levels or against a
 friend. It's a web page of HTML and SVG, written in Stet. Stet's pages are experimental, and this
 one has only been tried in Chromium.
 
@@ -22,6 +22,14 @@ out for a second or two, in which nobody can move, unless you've asked for reduc
 On a phone on its side, which is any window from 540 to 1100 pixels wide and at most 500 high, the
 column fills the height, with the scores and the turn's controls beside it. The rest may need a
 scroll.
+
+## An open question
+
+**Should the Temp call a pull that doesn't pay?** Its ticket says that it "pulls at its first
+chance". But the computer calls only a pull that wins or takes more than it loses, which is how
+SPEC.md's "only after counting what its own book would lose" is kept, and the ticket doesn't lift
+that rule. So the Temp's first chance is its first pull that pays. Faced with an even trade, a loss
+of pages or a pull that hands over the game, it moves by chance instead.
 
 ## The game
 
@@ -57,7 +65,14 @@ scroll.
   a reload, so nothing forces it to end. It says "Old rules: no snap" in place of the count. Every
   new game has both, and so does a first visit.
 - **The computer calls only a pull that wins or takes more than it loses**, even where an even trade
-  would save it.
+  would save it. It never calls one that makes the other book the winner.
+- **Its levels are the Temp, the Trainee, the Operator and the Supervisor.** A first visit meets the
+  Trainee. The last three look one, two and four turns ahead.
+- **The Temp is for beginners, and makes no plans.**
+  - It calls such a pull at its first chance, and never holds out for a bigger one.
+  - On any other turn, each tuck, withdrawal and clamp move that it's allowed is equally likely,
+    even one that leaves its own pages red, or a tenth move whose snap goes against it.
+  - Its luck comes from the deal and the turn, so Undo or a reload doesn't roll the dice again.
 - **There is no Redo**, and no way back from a new game that was started on purpose.
 - **Enter alone never ends a game that's under way by starting another.** Once a move has been made,
   and until a book wins, a new game takes a press of *Start* itself.
