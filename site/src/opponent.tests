@@ -1,17 +1,24 @@
+import crc
+import json
 import ./column { Book, Both }
 import ./deal { deal }
 import ./game { even_trade, game_after, late_game, tense_game }
 import ./playing { idle }
 
-fn winner_between(levels: Both<Level>, seed: u32) -> Book? {
-  var game = deal(seed)
+fn moves_between(levels: Both<Level>, seed: u32) -> List<Move> {
+  var game = deal(seed), moves = List<Move>()
   while game.turns_taken < 190 {
     level = levels.of(game.to_move)
     move = choose(search.finished(game, level.foresight, pulls: :paying), level, seed) else break
     game = game.after(move)
+    moves.push(move)
   }
 
-  game.winner
+  moves
+}
+
+fn winner_between(levels: Both<Level>, seed: u32) -> Book? {
+  game_after(seed, moves_between(levels, seed)).winner
 }
 
 test "even the trainee doesn't take one page at the cost of two" (seed: u32) {
@@ -57,4 +64,17 @@ test "games between two operators end by turn 190" {
   set_time_limit(120s)
   levels = Both { yellow: Level.operator, white: Level.operator }
   for seed in 0..100 { expect winner_between(levels, u32(seed)) is not none }
+}
+
+// The checksums were taken from whole games before the Temp came. Only tuning a level changes one.
+test "the trainee, the operator and the supervisor play move for move as they always have" {
+  set_time_limit(120s)
+  (level, games, checksum) = each(
+    (Level.trainee, 20, 1998600196),
+    (Level.operator, 10, 1859313769),
+    (Level.supervisor, 1, 618279959),
+  )
+  levels = Both { yellow: level, white: level }
+  played = List.filled_by(games, seed => moves_between(levels, u32(seed)))
+  expect crc.crc32(0, json.encode(played)) == checksum
 }
