@@ -2,13 +2,15 @@
 import json { Json }
 import random
 import ./game { Move }
-import ./search { Foresight, Search, is_tried }
+import ./search { Foresight, Search, is_tried, pull_pays }
 
-// `whim` is the most that chance adds to a move's value, in hundredths of a page.
-pub table Level | title: Str   | foresight: Foresight | whim: Int | manner: Str {
-  trainee       | "Trainee"    | 1                    | 110       | "Looks at one move, and is easily distracted."
-  operator      | "Operator"   | 2                    | 20        | "Thinks about your answer."
-  supervisor    | "Supervisor" | 4                    | 6         | "Looks four turns ahead."
+// `whim` is the most that chance adds to a move's value, in hundredths of a page. The Temp goes by
+// chance alone, so it has no such limit, and its search only serves to list its moves.
+pub table Level | title: Str   | foresight: Foresight | whim: Int? | manner: Str {
+  temp          | "Temp"       | 1                    | none       | "Moves by chance, and can't wait to pull."
+  trainee       | "Trainee"    | 1                    | 110        | "Looks at one move, and is easily distracted."
+  operator      | "Operator"   | 2                    | 20         | "Thinks about your answer."
+  supervisor    | "Supervisor" | 4                    | 6          | "Looks four turns ahead."
 }
 
 pub Level is Json
@@ -41,10 +43,15 @@ pub fn choose(search: Search, level: Level, seed: u32) -> Move? {
     result == some(Move.pull)
   }
 
+  // The Temp never holds out for a bigger pull.
+  claim if level == :temp and search.is_done() { (result == some(Move.pull)) == pull_pays(game) }
+
   // A clamp can always move to one of these rows.
   prove game.winner is not none
     or is_tried(game, :clamp(0), :paying)
     or is_tried(game, :clamp(1), :paying)
+
+  whim = level.whim else return choose_by_chance(search, seed)
 
   // The luck depends on the turn, so that taking a move back doesn't roll the dice again.
   var rng = random.new(Int(seed) + search.game.turns_taken)
@@ -58,9 +65,16 @@ pub fn choose(search: Search, level: Level, seed: u32) -> Move? {
       return :pull
     }
 
-    value = plan.value + rng.below(level.whim)
+    value = plan.value + rng.below(whim)
     if choice is none or value > best { (choice, best) = (plan.move, value) }
   }
 
   choice
+}
+
+// The search has a pull only if it pays, and has each other move that's allowed once.
+fn choose_by_chance(search: Search, seed: u32) -> Move? {
+  if search.plans.any(plan => plan.move == :pull) { return :pull }
+  var rng = random.stream(seed, search.game.turns_taken)
+  rng.choice(search.plans)?.move
 }
