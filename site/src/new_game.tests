@@ -1,6 +1,8 @@
 import json
-import test_tabs { BrowserTab, css }
-import ./playing { grips, hold, open_game, opening_grips, short_game, short_grips, trainee_moves }
+import test_tabs { BrowserTab, css, open_tab, wait }
+import ./playing {
+  grips, headline, hold, open_game, opening_grips, short_game, short_grips, trainee_moves, tuck,
+}
 import ./record { Record }
 
 with test_tabs
@@ -68,4 +70,39 @@ test "wherever else the focus is in the dialog, Enter keeps a game, however it g
   if is_begun_elsewhere { tab.store(:local, "game", json.encode(game)) }
   for key in each("", "down", "up", "tab", "tab shift+tab", "escape").words() { tab.press(key) }
   expect_enter_keeps_game(tab, game)
+}
+
+const rivals: List<Text> = ["The Temp", "The Trainee", "The Operator", "The Supervisor", "A friend"]
+
+fn chosen(tab: BrowserTab) -> List<Text> { rivals.filter(rival => tab.is_checked(rival)) }
+
+test "the temp is listed first, but a first visit has the trainee chosen" {
+  tab = open_tab("/")
+  tab.click("New game")
+  labels = tab.texts(css("dialog label"))
+  expect labels.size == rivals.size and chosen(tab) == ["The Trainee"]
+  for at, rival in rivals { expect labels[at].starts_with(rival) }
+  expect tab.texts(css("dialog small"))[0] == "Moves by chance, and can't wait to pull."
+}
+
+test "the temp can be chosen, waits a moment before it answers, and is kept as the rival" {
+  tab = open_tab("/")
+  for button in ["New game", "The Temp", "Start"] { tab.click(button) }
+  tuck(tab, "Anvils")
+  wait(500ms)
+  expect headline(tab) == "The Temp is counting…"
+  wait(5s)
+  expect headline(tab) == "Your move" and tab.texts(css(".history li"))[0].starts_with("The Temp ")
+  tab.reload()
+  tab.click("New game")
+  expect chosen(tab) == ["The Temp"]
+}
+
+test "Enter on the temp's choice doesn't end a game" {
+  tab = open_game(short_game)
+  for button in ["New game", "The Temp"] { tab.click(button) }
+  tab.press_in("The Temp", "enter")
+  expect chosen(tab) == ["The Temp"]
+  tab.click("Not now")
+  expect_short_game(tab)
 }

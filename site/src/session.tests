@@ -4,7 +4,7 @@ import ./game { Move, Rules, game_after }
 import ./opponent { Level }
 import ./playing {
   count, forecast, grips, headline, idle, open_game, open_save, opening_grips, parting_game, pick,
-  scores, tuck,
+  save_game, scores, tuck,
 }
 import ./search
 
@@ -242,4 +242,87 @@ test "at nine all, the trainee doesn't pull, and wins by the snap" {
   wait(5s)
   expect headline(tab) == "The White Pages win" and tab.has_text(css(".prompt"), "The snap won it.")
   expect scores(tab) == "Yellow 10 of 10, White 10 of 10" and tab.count(css(".history li")) == 100
+}
+
+fn news(tab: BrowserTab) -> Text { tab.texts(css(".news")).join(" ") }
+
+test "the temp pulls for one page, where the trainee holds out" {
+  tab = open_game([:clamp(2)], rival: :computer(:temp))
+  expect news(tab) == "You clamped from Novak to Dentists."
+  wait(5s)
+  expect news(tab) == "The Temp counted 1 to take and 0 to lose, then pulled."
+  expect scores(tab) == "Yellow 0 of 10, White 1 of 10"
+  expect grips(tab) == "12 15 8 11 12 13 14 16 17 18 19"
+  tab.click("Undo")
+  expect grips(tab) == opening_grips and scores(tab) == "Yellow 0 of 10, White 0 of 10"
+
+  save_game(tab, [:clamp(2)], rival: :computer(:trainee))
+  wait(5s)
+  expect news(tab)
+    == "The Trainee counted 1 to take and 0 to lose, then clamped from Usman to Joiners."
+}
+
+test "the temp pulls after a clamp from Quinn to Sato" {
+  tab = open_game([:clamp(9)], rival: :computer(:temp))
+  expect news(tab) == "You clamped from Quinn to Sato."
+  wait(5s)
+  expect news(tab).ends_with("then pulled.") and scores(tab) == "Yellow 0 of 10, White 1 of 10"
+  expect grips(tab) == "12 13 14 5 8 13 14 16 17 18 19"
+}
+
+test "the temp turns down an even trade too" {
+  tab = open_game([], rival: :computer(:temp))
+  tuck(tab, "Florists")
+  wait(5s)
+  expect news(tab).starts_with("The Temp counted 1 to take and 1 to lose, then")
+  expect scores(tab) == "Yellow 0 of 10, White 0 of 10"
+}
+
+test "the temp's luck is its deal's, and neither Undo nor a reload rolls the dice again" {
+  set_time_limit(120s)
+  seed = each(u32(1), u32(2))
+  first = Move.slide(0, :tuck)
+  found = search.finished(game_after(seed, [first]), 1, pulls: :paying)
+  expected = opponent.choose(found, :temp, seed) else panic("the game isn't over")
+  answered = Record { seed, rival: :computer(:temp), moves: [first, expected], rules: :revised }
+  expect expected != :pull
+
+  tab = open_game([], rival: :computer(:temp), seed: seed)
+  for reloads in [false, false, true] {
+    tuck(tab, "Anvils")
+    if reloads { tab.reload() }
+    wait(5s)
+    expect tab.stored(:local, "game") == json.encode(answered)
+    tab.click("Undo")
+  }
+}
+
+test "the temp's pull can bring a riffle" {
+  tab = open_game(parting_game, rival: :computer(:temp))
+  wait(5s)
+  expect news(tab)
+    == "The Temp counted 2 to take and 0 to lose, then pulled. That brought a riffle."
+  expect scores(tab) == "Yellow 1 of 10, White 5 of 10" and grips(tab) == "1 2 3 4 5 6 7 8 9 10 11"
+}
+
+test "the snap follows the temp's tenth move" {
+  tab = open_game(idle(9), rival: :computer(:temp))
+  wait(5s)
+
+  // The tuck makes a grip of 2 notches times 13 pages, and the next highest is 23.
+  expect news(tab) == "The Temp tucked Sato under Hatters. The snap traded Hatters and Sato."
+  expect tab.texts(css(".history li.snap")) == [news(tab)]
+  expect scores(tab) == "Yellow 1 of 10, White 1 of 10" and count(tab) == "10 turns until the snap"
+}
+
+test "a save opens against the rival that it names, or the trainee if it names none" {
+  (rival, title) = each(
+    (`"rival":{"computer":"temp"},`, "Temp"),
+    (`"rival":{"computer":"trainee"},`, "Trainee"),
+    (`"rival":{"computer":"operator"},`, "Operator"),
+    (`"rival":{"computer":"supervisor"},`, "Supervisor"),
+    ("", "Trainee"),
+  )
+  tab = open_save(`{"seed":1,` + rival + `"moves":[{"clamp":0}]}`)
+  expect headline(tab) == "The {title} is counting…"
 }
