@@ -214,6 +214,25 @@ test "on a phone on its side, both dialogs can be used" {
   expect headline(tab) == "Your move" and tab.is_disabled("Undo")
 }
 
+test "on a phone held either way, all of New game is in view, and nothing in it is covered" {
+  set_time_limit(120s)
+  tab = open_screen(each(false, true))
+  save_game(tab, [:clamp(3)])
+  tab.click("New game")
+  for (width, height) in [(568, 320)] + sideways_phones + upright_phones {
+    tab.resize(width, height)
+    dialog = tab.bounding_box(css("dialog"))
+    expect is_within(dialog, window_of(width, height))
+
+    // These are the heading, five choices, the warning and two buttons.
+    boxes = tab.bounding_boxes(css("dialog :is(h2, label, p, button)"))
+    expect boxes.size == 9
+    for box in boxes {
+      expect is_within(box, dialog) and boxes.count(other => other.overlaps(box)) == 1
+    }
+  }
+}
+
 test "no run of clicks and keys breaks the page or loses a leaf" {
   set_time_limit(240s)
   tab = open_tab("/")
