@@ -48,6 +48,7 @@ view Choice(rival: Rival, title: Str, manner: Str, edit chosen: Rival) {
       name="rival"
       aria-label={title}
       checked={@chosen == rival}
+      autofocus={@chosen == rival}
       on.change={@chosen = rival}
       on.keydown={if event.key == "Enter" and session.is_under_way { event.prevent_default() }}
     />

@@ -98,6 +98,14 @@ test "the temp can be chosen, waits a moment before it answers, and is kept as t
   expect chosen(tab) == ["The Temp"]
 }
 
+test "the focus starts on the rival who is chosen, and the up arrow reaches the temp" {
+  tab = open_tab("/")
+  tab.press_in("New game", "enter")
+  expect tab.is_focused("The Trainee")
+  tab.press("up")
+  expect tab.is_focused("The Temp") and chosen(tab) == ["The Temp"]
+}
+
 test "Enter on the temp's choice doesn't end a game" {
   tab = open_game(short_game)
   for button in ["New game", "The Temp"] { tab.click(button) }
