@@ -72,9 +72,9 @@ pub fn choose(search: Search, level: Level, seed: u32) -> Move? {
   choice
 }
 
-// The search has a pull only if it pays, and has each other move that's allowed once.
+// The search has each move that's allowed once, and no pull unless it pays.
 fn choose_by_chance(search: Search, seed: u32) -> Move? {
-  if search.plans.any(plan => plan.move == :pull) { return :pull }
   var rng = random.stream(seed, search.game.turns_taken)
-  rng.choice(search.plans)?.move
+  drawn = try rng.choice(search.plans)
+  if pull_pays(search.game) { Move.pull } else { drawn.move }
 }
