@@ -69,7 +69,8 @@ of pages or a pull that hands over the game, it moves by chance instead.
 - **Its levels are the Temp, the Trainee, the Operator and the Supervisor.** A first visit meets the
   Trainee. The last three look one, two and four turns ahead.
 - **The Temp is for beginners, and makes no plans.**
-  - It calls such a pull at its first chance, and never holds out for a bigger one.
+  - It pulls at its first chance to win or to take more than it loses, and never holds out for a
+    bigger pull.
   - On any other turn, each tuck, withdrawal and clamp move that it's allowed is equally likely,
     even one that leaves its own pages red, or a tenth move whose snap goes against it.
   - Its luck comes from the deal and the turn, so Undo or a reload doesn't roll the dice again.
@@ -123,7 +124,11 @@ snap or riffle.
   tie goes to the book that just moved.
 - **The opponent chooses a pull only if it wins the game or takes more pages than it loses.** So its
   pull never hands over the game. It only ever chooses a move that's allowed. From a finished
-  search, it has a move in any game that isn't over, and **always takes a pull that wins**.
+  search, it has a move in any game that isn't over, and **always takes a pull that wins**. That's so
+  at all four levels.
+- **The Temp never passes up a pull that pays**, from a finished search. A pull pays if it wins, or
+  takes more pages than it loses and leaves the game going. How it picks any other move is only
+  tested.
 - **A finished search has tried every first move that's allowed**, though the opponent's leaves out
   a pull that doesn't pay. No tip is offered ahead of a move that the search values more.
 - **A replay makes a saved game's moves in order and by its own rules**, up to the first that isn't
@@ -159,11 +164,16 @@ compiler can't prove them.
   them for five seconds when a game ends.
 - **The values that the search gives to moves**, and so whether the opponent and the advice are any
   good. A search of three turns is compared with one that doesn't prune. In a position where each
-  foresight finds a different move, the levels play those of one, two and four turns.
+  foresight finds a different move, the Trainee, the Operator and the Supervisor play those of one,
+  two and four turns. Whole games of each are compared with checksums from before the Temp came.
+- **That the Temp's other moves are equally likely**, by counting about a thousand draws of each in
+  five positions, and that its luck changes with the deal and the turn, but not with Undo or a
+  reload.
 - **That a tip which says "wins" or "loses" is right**, whatever the rival does. It's compared with
   a search of the rules alone, in drawn endgames, with and without a snap in sight.
-- That the computer answers at all and takes a win by a snap, that the three tips differ, and a
-  tip's sequel and profit.
+- That the computer answers at all, that every level but the Temp takes a win by a snap, that the
+  three tips differ, and a tip's sequel and profit.
+- That a saved game opens against the rival that it had, and a first visit against the Trainee.
 - That a deal has each page once, and that a replay starts from its own deal.
 - That the keys make each kind of move, and reach all the sums. A held key changes the game just as
   one press does, and Enter after a move's key makes that move or nothing.
@@ -176,6 +186,8 @@ compiler can't prove them.
   the board is at least 58% of its size in a window of 1280 by 800.
 - **That an upright phone does too**, at 360 by 740, 375 by 667 and 390 by 844, even with a two-line
   forecast or the news of a snap and a riffle.
+- That all of *New game* is in view on a phone held either way, with its five choices and its
+  warning.
 - Dragging, Undo, saving and two tabs at once.
 
 The sounds run in the tests, but nobody has listened to them.
