@@ -90,7 +90,7 @@ save that has lost the name of its rules is taken for an old one.
 
 ## What's proved
 
-These hold for every position and move. What they say of a move is about the move itself, before any
+These hold for every position and move. A "move" here is the player's own part of a turn, before any
 snap or riffle.
 
 - **A move is allowed just when the rules above say so**, and nobody can pass.
@@ -108,41 +108,46 @@ snap or riffle.
   the first depth, and scores just what was counted beforehand. No other move scores. The list of
   bundles has each page once, in the bundle by which a pull judges it.
 - **A snap follows just the tenth move in a row that takes no page.** It trades the two pages at the
-  highest grip, or the lowest of equal grips, leaves them at the first depth and gives each book
-  one. There's always a contact for it to take. Until a riffle, no other page or clamp changes.
+  highest grip, leaves them at the first depth and gives each book one. Of equal grips, it takes the
+  lowest in the column. There's always a contact for it to take, and it changes no other page or
+  clamp.
 - **A riffle follows just a pull or a snap that leaves fewer than five contacts and no winner.** It
   lays the pages as the rule above says, at the first depth, and makes the glue fresh. No page is
   made or lost or changes books, and clamps and scores stay.
 - **Neither comes under the old rules**, where a turn is just its move.
-- **Under the new rules, a game has a winner by turn 190**, whatever its deal and its moves. That's
-  proved of a saved game's replay, which is how the page finds its position.
-- **What's foretold for an allowed move is what its turn does:** whether there's a snap, which two
-  pages it trades, whether there's a riffle, and who wins. Putting that into words is only tested.
+- **Under the new rules, a game has a winner by turn 190**, whatever its deal and its moves.
+- **What's foretold of a move's own turn comes true:** whether there's a snap, which two pages it
+  trades, whether there's a riffle, and who wins. That the page says so is only tested. So is the
+  forecast of a later pull ("A pull after this would…"), or of one that only the rival could call.
 - **Every move takes one turn**, even a pull, and a snap or a riffle takes none. The glue weakens by
   the timetable above.
 - **A game is won exactly when a book has gained ten pages**, and never by the book with fewer. A
   tie goes to the book that just moved.
-- **The opponent chooses a pull only if it wins the game or takes more pages than it loses.** So its
-  pull never hands over the game. It only ever chooses a move that's allowed. From a finished
-  search, it has a move in any game that isn't over, and **always takes a pull that wins**. That's so
-  at all four levels.
-- **The Temp never passes up a pull that pays**, from a finished search. A pull pays if it wins, or
-  takes more pages than it loses and leaves the game going. How it picks any other move is only
+- **The computer chooses only allowed moves, and has one in any game that isn't over**, at all four
+  levels.
+- **It chooses a pull only if that pays, and always takes one that wins.** A pull pays if it wins,
+  or takes more pages than it loses and leaves the game going. So its pull never hands over the
+  game.
+- **The Temp never passes up a pull that pays.** How it picks any other move is only tested.
+- **The computer and the advice consider every move that can be made now**, though the computer
+  leaves out a pull that doesn't pay. No tip is offered ahead of a move that the search rates
+  higher. How it looks ahead and rates a move is only tested, and so is what a tip says will follow.
+- **A saved game is opened by making its moves in order**, under its own rules, up to the first that
+  isn't allowed. That each move is saved, with the deal, the rival and the earlier moves, is only
   tested.
-- **A finished search has tried every first move that's allowed**, though the opponent's leaves out
-  a pull that doesn't pay. No tip is offered ahead of a move that the search values more.
-- **A replay makes a saved game's moves in order and by its own rules**, up to the first that isn't
-  allowed.
-- **A replay that leaves out a move reports that move's number.** One that leaves out none reports
-  only a number that the save was already keeping. The computer's move keeps that number in the
-  save, and a person's move clears it.
+- **If that drops a move, its turn is reported.** The report is kept through the computer's move,
+  and a person's move clears it. A sound save gets none, unless it's still keeping an earlier one.
+  That the page shows the report is only tested.
 
-These rest on Stet's experimental model of a page.
+What's said of the computer and the advice holds once their search has finished. Two more proofs
+show that the page waits for that, and they rest on Stet's experimental model of a page.
 
-- The opponent chooses only from a finished search that was set to its level's foresight, and its
-  task makes no move but the chosen one. That it searched the position on the board, at the level
-  that you picked, is only tested.
-- The advice comes from a finished search that was set to three turns, and to leave out no pull.
+- The computer chooses only from a finished search, set to look as far ahead as its level does, and
+  makes no move but the chosen one.
+- The advice comes from a finished search, set to look three turns ahead and to leave out no pull.
+
+That either search is of the position on the board, and that the computer plays at the level that
+you picked, is only tested.
 
 The proofs say nothing about a call that panics or never ends, or about what's drawn. Some
 conditions, such as that only an allowed move is played, are checked at run time wherever the
