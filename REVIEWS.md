@@ -57,3 +57,53 @@ since that move can't be made, and the line is right once the clamp has moved.
   snaps, which took the score after 20 of the turns above from two all to nothing.
 - **Should a game under the old rules have a way to end?** README.md names this gap too. After 2,000
   of the turns above, it's still going.
+
+## 2027-01-08, a second review, at fd28caf
+
+One new bug, again in the layout. None was found in the rules, the rivals or the saves. The code
+hasn't changed since the review above, so its two bugs and its questions stand.
+
+### What was tried
+
+This looked where the first review didn't. It used the built page in Chromium, with emulated touch.
+
+- The browser's own settings: larger fonts, high contrast, Caps Lock and blocked storage. With
+  storage blocked, the game plays on and says that it couldn't be saved.
+- About 3,400 random keys, clicks, drags and reloads in two tabs at once, some in the middle of a
+  drag. Nothing panicked, and in 224 comparisons a tab showed just what a fresh one did.
+- Builds from before the snap (cd720ef) and before the Temp (6aad77b). Their saves open unchanged,
+  and the three older levels answer move for move as they did, over six games and 193 turns.
+- Taps that slip, pinches, and swipes while zoomed in. Enter held on *Undo*, and where the focus goes.
+- The Supervisor on a processor slowed six times, which answered within 1.5 seconds in four positions.
+- The level of each sound, and what the page gives a screen reader. Nobody listened to either.
+- `stet test --js`, which passes. It leaves out the page tests.
+
+### Bugs
+
+**1. With the browser's font size at "Very large", a narrow window loses White's score and every
+strap.**
+
+- Input: set Chromium's font size to 24 pixels, which is its "Very large", and leave the zoom at
+  100%. Open a first visit at 960 by 950, which is half of a common monitor.
+- Right answer: both scores and each strap's numbers can be seen, as they can in that window with
+  the usual font. README.md says that each strap's number can be read on a desktop, and the scores
+  are the race to ten.
+- What it did: White's score is missing, and no digit of any of the 14 straps is in view. Scrolling
+  sideways doesn't bring them back. The straps are cut from 861 to 1040 wide. White's score is
+  missing from 861 to 1020, and again from 1060 to 1180. With a font of 20 pixels, the straps are
+  cut only from 861 to 870. These windows are too tall for the layout of the first review's bug 1.
+
+### For the owner to decide
+
+- **Should a tap that slips make the move at once?** At 844 by 390 or 360 by 740, touch Florists,
+  and lift the finger 5 pixels right and 5 down. Chromium counts that as a tap, but the page tucks
+  Florists with no preview and passes the turn. Undo takes it back.
+- **Should a screen reader be told which move is in hand?** README.md says that none has been tried.
+  As the down arrow goes from Anvils to Bakers, the focus stays on "Make this move", and nothing that
+  would be announced changes. The board is given as twenty names, then the grips and the straps,
+  with no page's row or book.
+- **Should Enter after a move's key do nothing out of turn too?** README.md says that it "makes that
+  move or nothing". While the computer is counting, Shift+Tab to *Undo*, and press the down arrow and
+  Enter. That takes back your move.
+- **Should *Mute* stop a pull's sound?** Pressed just after *Call a pull*, it lets the rest play out,
+  for about a second. Later moves are silent.
