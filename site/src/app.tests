@@ -1,6 +1,6 @@
-import test_tabs { BoundingBox, BrowserTab, css, open_blank_tab, open_tab, role }
+import test_tabs { BoundingBox, BrowserTab, css, open_tab, role }
 import ./playing {
-  count, forecast, grips, headline, idle, open_game, opening_grips, parting_game, pick, save_game,
+  count, forecast, grips, headline, idle, open_game, open_screen, opening_grips, parting_game, pick, save_game,
   trainee_moves,
 }
 
@@ -71,16 +71,6 @@ const sideways_phones: List<(Int, Int)> = [
 ]
 
 const upright_phones: List<(Int, Int)> = [(360, 740), (390, 844), (375, 667)]
-
-// A touch screen gets larger buttons and words, which leave less room.
-fn open_screen(has_touch: Bool) -> BrowserTab {
-  tab = open_blank_tab()
-  if has_touch { tab.add_touch_screen() }
-  tab.store(:local, "muted", "true")
-  tab.set_reduced_motion(true)
-  tab.visit("/")
-  tab
-}
 
 // These are a turn or two from a game's end, where the news and the forecast are at their longest.
 table Stage    | turns: Int | keys: Str | headline: Str {

@@ -1,7 +1,8 @@
 import json
 import test_tabs { BrowserTab, css, open_tab, wait }
 import ./playing {
-  grips, headline, hold, open_game, opening_grips, short_game, short_grips, trainee_moves, tuck,
+  grips, headline, hold, open_game, open_screen, opening_grips, save_game, short_game, short_grips,
+  trainee_moves, tuck,
 }
 import ./record { Record }
 
@@ -31,6 +32,40 @@ test "Enter on New game, again and again or held, leaves a game that's under way
   expect tab.is_focused("Start")
   tab.press("enter")
   expect tab.is_disabled("Undo") and grips(tab) != short_grips
+}
+
+// The spot is given as shares of the button's width and height.
+fn tap_new_game_twice(tab: BrowserTab, across: F64, down: F64, pause: Duration) {
+  size = tab.bounding_box("New game")
+  (x, y) = (size.width * across, size.height * down)
+  tab.finger_down("New game", x, y)
+  button = tab.bounding_box("New game")
+  tab.finger_up()
+  wait(pause)
+
+  dialog = tab.bounding_box(css("dialog"))
+  tab.finger_down(css("dialog"), button.x + x - dialog.x, button.y + y - dialog.y)
+  tab.finger_up()
+  wait(1s)
+}
+
+test "two taps on one spot of New game leave a game, and New game and then Start ends it" {
+  set_time_limit(120s)
+  tab = open_screen(true)
+  save_game(tab, short_game)
+  (width, height) = each((844, 390), (667, 375), (932, 430), (568, 320), (360, 740), (1280, 800))
+  tab.resize(width, height)
+  pause = each(600ms, 5s)
+  for (across, down) in [(0.5, 0.5), (0.1, 0.1), (0.9, 0.1), (0.1, 0.9), (0.9, 0.9)] {
+    tap_new_game_twice(tab, across, down, pause)
+    if tab.count(css("dialog")) == 1 { tab.press("escape") }
+    expect_short_game(tab)
+  }
+
+  tab.reload()
+  expect_short_game(tab)
+  for button in ["New game", "Start"] { tab.tap(button) }
+  expect tab.count(css("dialog")) == 0 and tab.is_disabled("Undo")
 }
 
 test "with no move made, or after a win, Enter twice starts a game" {

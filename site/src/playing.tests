@@ -49,6 +49,16 @@ pub fn open_save(text: Str) -> BrowserTab {
   tab
 }
 
+// A touch screen gets larger buttons and words, which leave less room.
+pub fn open_screen(has_touch: Bool) -> BrowserTab {
+  tab = open_blank_tab()
+  if has_touch { tab.add_touch_screen() }
+  tab.store(:local, "muted", "true")
+  tab.set_reduced_motion(true)
+  tab.visit("/")
+  tab
+}
+
 pub fn pick(tab: BrowserTab, heading: Str) { tab.click(css(".heading", text: heading)) }
 
 pub fn tuck(tab: BrowserTab, heading: Str) {
