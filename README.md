@@ -77,6 +77,8 @@ of pages or a pull that hands over the game, it moves by chance instead.
 - **There is no Redo**, and no way back from a new game that was started on purpose.
 - **Enter alone never ends a game that's under way by starting another.** Once a move has been made,
   and until a book wins, a new game takes a press of *Start* itself.
+- **Nor do two presses on one spot**, however long the wait. *Start* opens well clear of *New game*,
+  and works at once.
 
 ## A damaged save
 
@@ -183,6 +185,8 @@ compiler can't prove them.
 - That the keys make each kind of move, and reach all the sums. A held key changes the game just as
   one press does, and Enter after a move's key makes that move or nothing.
 - **That Enter keeps a game that's under way**, wherever the focus is but on *Start* or *Undo*.
+- **That two presses on one spot of *New game* keep it too.** They're made at six sizes, and
+  test/start_apart.py finds *Start* at least 24 pixels clear in some hundreds of windows and fonts.
 - **That the page shows the sentence for a damaged or unreadable save**, and for no sound one. It
   covers nothing, and Undo or a new game clears it. It's marked as an alert, but nobody has tried it
   with a screen reader.

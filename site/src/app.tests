@@ -1,7 +1,7 @@
 import test_tabs { BoundingBox, BrowserTab, css, open_tab, role }
 import ./playing {
-  count, forecast, grips, headline, idle, open_game, open_screen, opening_grips, parting_game, pick, save_game,
-  trainee_moves,
+  count, forecast, grips, headline, idle, open_game, open_screen, opening_grips, parting_game, pick,
+  save_game, trainee_moves,
 }
 
 with test_tabs

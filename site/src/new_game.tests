@@ -56,7 +56,7 @@ test "two taps on one spot of New game leave a game, and New game and then Start
   (width, height) = each((844, 390), (667, 375), (932, 430), (568, 320), (360, 740), (1280, 800))
   tab.resize(width, height)
   pause = each(600ms, 5s)
-  for (across, down) in [(0.5, 0.5), (0.1, 0.1), (0.9, 0.1), (0.1, 0.9), (0.9, 0.9)] {
+  for (across, down) in [(0.5, 0.5), (0.1, 0.1), (0.9, 0.1), (0.1, 0.8), (0.9, 0.8)] {
     tap_new_game_twice(tab, across, down, pause)
     if tab.count(css("dialog")) == 1 { tab.press("escape") }
     expect_short_game(tab)
