@@ -66,6 +66,20 @@ test "on a phone on its side, a move is tried and made without scrolling" {
   expect headline(tab) == "White to move"
 }
 
+test "in a small, squarish window, every strap is whole without scrolling" {
+  set_time_limit(120s)
+  tab = open_screen(each(false, true))
+  straps = css("#board .strap")
+  for (width, height) in [(640, 480), (550, 490), (680, 500)] {
+    tab.resize(width, height)
+    expect_game_in_view(tab, width, height)
+    expect tab.texts(straps).join(" ")
+      == "12/80 25/40 27/40 19/40 23/120 29/120 23/40 25/40 27/40 30/80 33/40 35/40 37/40 19/40"
+    drawing = tab.bounding_box(css(".drawing"))
+    for box in tab.bounding_boxes(straps) { expect is_within(box, drawing) }
+  }
+}
+
 const sideways_phones: List<(Int, Int)> = [
   (844, 390), (667, 375), (932, 430), (740, 360), (915, 412),
 ]
