@@ -19,6 +19,14 @@
     }
   }
 
+  // This is the size at which a phone on its side shows them, at the least height.
+  const least_size = 6.7
+  const numbers = all("#board :is(.strap, .contact) text")
+  const scale = document.querySelector("#board").getScreenCTM().a
+  if (numbers.some(text => parseFloat(getComputedStyle(text).fontSize) * scale < least_size)) {
+    faults.push("the board's numbers are too small")
+  }
+
   // A line's words can spill out of its box, so it's they that are measured.
   function ink(element) {
     if (element instanceof SVGElement) return box(element)
@@ -38,7 +46,7 @@
   const panels = all("header, .report, .scoreboard, .turn, .notes")
   let unseen = [...all("#board :is(.strap, .contact)"), ...lines].map(element => ({
     element,
-    clips: ancestors(element).filter(outer => overflow(outer) != "visible"),
+    clips: ancestors(element).filter(outer => overflow(outer) != "visible" && box(outer).width),
     covers: panels.filter(panel => !panel.contains(element)),
   }))
   const view = new DOMRect(0, 0, root.clientWidth, root.clientHeight)
