@@ -23,6 +23,12 @@ On a phone on its side, which is any window from 540 to 1100 pixels wide and at 
 column fills the height, with the scores and the turn's controls beside it. The rest may need a
 scroll.
 
+The page is made for any window of at least 360 by 320 pixels, with the browser's font size from 16
+to 24 pixels. There each strap, grip and score, the glue and the count can be read whole, and nothing
+scrolls sideways. The words beside the board grow with the font, which may take a scroll down. So
+may a short window that isn't a phone on its side. The board's own numbers are sized by the drawing,
+and are 6.7 pixels at the least, or 5.9 while a damaged save's report takes some of its room.
+
 ## An open question
 
 **Should the Temp call a pull that doesn't pay?** Its ticket says that it "pulls at its first
@@ -169,6 +175,9 @@ compiler can't prove them.
   on a desktop or a phone held either way, and test/legible.py looks for its ink in a picture of one
   position. The numbers do fade during a pull or a riffle, and the result is stamped over some of
   them for five seconds when a game ends.
+- **That the numbers are whole within the limits above.** test/whole.py scrolls through some hundreds
+  of windows and fonts, in three positions, and test/large_font.py sees the words grow. A number
+  given to whole.py or start_apart.py draws that many windows, with the built site's folder in SITE.
 - **The values that the search gives to moves**, and so whether the opponent and the advice are any
   good. A search of three turns is compared with one that doesn't prune. In a position where each
   foresight finds a different move, the Trainee, the Operator and the Supervisor play those of one,

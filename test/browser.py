@@ -104,13 +104,12 @@ def open_tab(has_touch, flags=()):
 def windows(drawn_count):
     """Lists (font size, width, height) within README.md's limits.
 
-    First come the windows on both sides of each change of layout, and then some drawn ones. A number
+    First come the windows at the edges of each layout, and then some drawn ones. A number
     on the command line asks for that many of those.
     """
     for font in (16, 20, 24):
-        widths = {360} | {edge * font // 16 + past for edge in (539, 860, 1100) for past in (0, 1)}
-        heights = {320, 500 * font // 16, 500 * font // 16 + 1, 950}
-        yield from itertools.product([font], sorted(widths), sorted(heights))
+        widths = (360, 539, 540, 650, 860, 861, 1051, 1101)
+        yield from itertools.product([font], widths, (320, 500, 501, 950))
 
     # Small windows are where things go wrong, so they're drawn more often.
     draw = random.Random(1)

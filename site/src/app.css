@@ -1,10 +1,12 @@
+/* The window's size in pixels picks a layout, and the words in it are sized in rems, so that they
+   grow with the browser's font. They wrap or scroll down, and never take the drawing's room. */
 main {
   --popover: #1b2f38;
   --secondary: var(--rule);
   --muted: var(--rule);
   --muted-foreground: var(--faint);
   --lamplight: radial-gradient(ellipse at center, #1f3943, var(--desk) 75%);
-  --panel-width: 24.5rem;
+  --panel-width: min(24.5rem, 50vw);
   --damage-height: 2.5rem;
   --board-height: max(30rem, min(100dvh - 5.75rem, (100vw - var(--panel-width)) * 1.3));
   display: grid;
@@ -35,6 +37,7 @@ header p { margin: 0.2rem 0 0; color: var(--faint); font-size: 0.8rem }
   background: var(--lamplight);
 }
 
+.scores, .drawing { container-type: inline-size }
 .report { grid-area: report; padding-inline: 1.25rem }
 .turn { grid-area: turn; padding-inline: 1.25rem }
 
@@ -45,6 +48,8 @@ header p { margin: 0.2rem 0 0; color: var(--faint); font-size: 0.8rem }
   padding: 0.75rem 1.25rem;
   font-size: 0.85rem;
 }
+
+.notes :global([role="tablist"]) { flex-wrap: wrap; row-gap: 0 }
 
 @media (max-width: 860px) {
   main {
@@ -66,12 +71,17 @@ header p { margin: 0.2rem 0 0; color: var(--faint); font-size: 0.8rem }
   .turn { position: sticky; bottom: 0; padding: 0 }
 }
 
+/* In a small window, a larger font makes the controls so tall that they'd hide the drawing. */
+@media (width < 22.5em), (height < 20em) {
+  .turn { position: static }
+}
+
 /* On a phone on its side, the drawing gets the whole height. The scores and the controls come first
    beside it, so that only the rest may need a scroll. The other sheets repeat this query. */
 @media (min-width: 540px) and (max-width: 1100px) and (max-height: 500px) {
   main {
-    --panel-width: min(23rem, 100vw - 17rem);
-    --board-height: max(20rem, 100svh);
+    --panel-width: min(23rem, 100vw - 272px);
+    --board-height: max(320px, 100svh);
     grid-template:
       "drawing report" auto
       "drawing scores" auto
@@ -85,13 +95,16 @@ header p { margin: 0.2rem 0 0; color: var(--faint); font-size: 0.8rem }
   h1 { font-size: 1.1rem }
   .report { padding: 0 }
   .desk { display: contents }
-  .desk > :global(.scoreboard) { grid-area: scores }
+  .scores { grid-area: scores }
 
   .drawing {
     grid-area: drawing;
     position: sticky;
     top: 0;
     align-self: start;
+    display: grid;
+    align-content: center;
+    min-height: 100svh;
     overflow: clip;
     background: var(--lamplight);
   }

@@ -35,7 +35,7 @@ view Page() {
     </header>
     <div class="report"><Damage/></div>
     <div class="desk">
-      <Scoreboard game={hand.shown}/>
+      <div class="scores"><Scoreboard game={hand.shown}/></div>
       <div class="drawing">
         <Board game={hand.shown}/>
         if session.scene is none and hand.shown.winner is some(winner) { <Finale winner={winner}/> }

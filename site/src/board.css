@@ -1,8 +1,10 @@
-/* The box is never wider than the drawing, so its height alone sets the scale. */
+/* The box is never wider than the drawing, so its height alone sets the scale. In a narrow place the
+   drawing's sides are sliced off, and the limit on its height stops that short of the straps. */
 svg {
   display: block;
   width: min(100%, var(--board-height) * 900 / 688);
   height: var(--board-height);
+  max-height: 143cqw;
   margin-inline: auto;
   overflow: visible;
   touch-action: pan-y pinch-zoom;

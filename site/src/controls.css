@@ -15,8 +15,8 @@ h2 { margin: 0; color: var(--paper); font: 700 1.25rem/1.2 var(--font-heading) }
 p { margin: 0 }
 .prompt { color: var(--faint) }
 
-.buttons { display: flex; gap: 0.5rem }
-.segmented { display: flex; width: 100% }
+.buttons { display: flex; flex-wrap: wrap; gap: 0.5rem }
+.segmented { display: flex; flex-wrap: wrap; width: 100% }
 button { flex: 1 }
 
 .forecast strong { padding: 0.15em 0.45em; border-radius: 5px; background: var(--rule); white-space: nowrap }

@@ -20,6 +20,8 @@ text { font-size: 12px; font-variant-numeric: tabular-nums }
 .strap.tearing text { fill: white }
 .explained .band { stroke: white; stroke-width: 2 }
 
-@media (max-width: 600px), (min-width: 540px) and (max-width: 1100px) and (max-height: 500px) {
+/* These are the windows in which the drawing is small. */
+@media (max-width: 600px), (max-width: 860px) and (max-height: 800px),
+  (min-width: 540px) and (max-width: 1100px) and (max-height: 500px) {
   text { font-size: 14.5px }
 }

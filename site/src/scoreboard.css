@@ -1,6 +1,7 @@
+/* The glue and the count go under the scores, unless there's room between them in this font. */
 .scoreboard {
   display: grid;
-  grid-template: "yellow glue white" "yellow count white" / 1fr auto 1fr;
+  grid-template: "yellow . white" "glue glue glue" "count count count" / 1fr auto 1fr;
   gap: 0 clamp(0.75rem, 5vw, 5rem);
   align-items: center;
   width: min(100%, 52rem);
@@ -8,7 +9,7 @@
   padding: 0.6rem 1rem 0.4rem;
 }
 
-p { margin: 0; line-height: 1.25; white-space: nowrap }
+p { margin: 0; line-height: 1.25 }
 small { color: var(--faint); font: 0.8rem var(--font-sans) }
 
 .score p { color: var(--paper); font: 700 1.1rem/1.4 var(--font-heading) }
@@ -35,16 +36,31 @@ small { color: var(--faint); font: 0.8rem var(--font-sans) }
 .count { grid-area: count; font-size: 0.9rem; text-align: center }
 .near { color: var(--snap); font-weight: 700 }
 
+@container (width >= 16.5rem) {
+  .score p { white-space: nowrap }
+}
+
+@container (width >= 35rem) {
+  .scoreboard { grid-template-areas: "yellow glue white" "yellow count white" }
+}
+
 @media (max-width: 1050px), (min-width: 540px) and (max-width: 1100px) and (max-height: 500px) {
   .scoreboard { gap: 0 0.5rem; padding: 0.3rem 0.75rem 0 }
   .score p { font-size: 0.9rem }
   .score strong, .glue strong { font-size: 1.05rem }
   .glue, .count, small { font-size: 0.75rem }
   .slots span { max-width: 1rem }
+
+  @container (width >= 21.5rem) {
+    .scoreboard { grid-template-areas: "yellow glue white" "yellow count white" }
+  }
 }
 
 @media (min-width: 540px) and (max-width: 1100px) and (max-height: 500px) {
-  .scoreboard { grid-template-areas: "yellow count white" "glue glue glue" }
+  .scoreboard { padding-inline: clamp(0.25rem, 50cqw - 8.25rem, 0.75rem) }
   .glue { display: block }
-  .count { white-space: normal }
+
+  @container (width >= 16.5rem) {
+    .scoreboard { grid-template-areas: "yellow count white" "glue glue glue" }
+  }
 }
