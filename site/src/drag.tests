@@ -1,5 +1,5 @@
-import test_tabs { BrowserTab, css }
-import ./playing { grips, headline, open_game, opening_grips }
+import test_tabs { BrowserTab, css, wait }
+import ./playing { grips, headline, open_game, open_screen, opening_grips, save_game }
 
 with test_tabs
 
@@ -72,4 +72,53 @@ test "on a phone held either way, a finger drags a clamp up and a page sideways"
   tab.finger_up()
   expect tab.texts(css(".history li"))
     == ["White tucked Novak under Cobblers.", "Yellow clamped from Cobblers to Engines."]
+}
+
+// The places of Florists and of Yellow's clamp in the first deal.
+const florists = (-128.0, layout.row_y(7))
+const yellow_clamp = (-82.0, layout.seam_y(8))
+
+// Presses a place in the drawing, slides to each of some offsets in pixels of the screen, and
+// lifts.
+fn slide(tab: BrowserTab, place: (F64, F64), offsets: [(F64, F64)], by_finger: Bool = true) {
+  board = css("#board")
+  scale = layout.height / tab.bounding_box(board).height
+  path = offsets.map(((dx, dy)) => (place.0 + dx * scale, place.1 + dy * scale))
+  if by_finger {
+    tab.finger_down(board, place.0, place.1)
+    for (x, y) in path { tab.finger_move(board, x, y) }
+    tab.finger_up()
+  } else {
+    tab.point_at(board, place.0, place.1)
+    tab.pointer_down()
+    for (x, y) in path { tab.point_at(board, x, y) }
+    tab.pointer_up()
+  }
+}
+
+fn open_touch_screen(width: Int, height: Int) -> BrowserTab {
+  tab = open_screen(true)
+  save_game(tab, [])
+  tab.resize(width, height)
+  tab
+}
+
+test "a tap that slips picks the page or the clamp, and makes no move" {
+  set_time_limit(120s)
+  (width, height) = each((844, 390), (360, 740))
+  tab = open_touch_screen(width, height)
+  slip = (5.0, each(5.0, -5.0))
+  slide(tab, florists, [slip])
+  expect headline(tab) == "Tuck Florists under Patel" and tab.is_disabled("Undo")
+  expect grips(tab) == "12 13 14 5 17 36 38 11 12 13 14 16 17 18 19"
+  tab.press("escape")
+  slide(tab, yellow_clamp, [slip])
+  expect headline(tab) == "Clamp from Engines to Quinn" and tab.is_disabled("Undo")
+}
+
+test "a slide that's longer than a slip still moves at once" {
+  tab = open_touch_screen(844, 390)
+  slide(tab, florists, [(each(30.0, 12.0), 0.0)])
+  expect tab.texts(css(".news")) == ["Yellow tucked Florists under Patel."]
+  expect headline(tab) == "White to move"
 }
