@@ -1,4 +1,4 @@
-import test_tabs { BrowserTab, css, wait }
+import test_tabs { BrowserTab, css }
 import ./playing { grips, headline, open_game, open_screen, opening_grips, save_game }
 
 with test_tabs
@@ -121,4 +121,33 @@ test "a slide that's longer than a slip still moves at once" {
   slide(tab, florists, [(each(30.0, 12.0), 0.0)])
   expect tab.texts(css(".news")) == ["Yellow tucked Florists under Patel."]
   expect headline(tab) == "White to move"
+}
+
+// Each of these is just ten pixels long.
+const longest_slips: List<(F64, F64)> = [
+  (10.0, 0.0), (8.0, 6.0), (6.0, 8.0), (0.0, 10.0), (-6.0, 8.0), (-10.0, 0.0), (-8.0, -6.0),
+  (0.0, -10.0), (6.0, -8.0),
+]
+
+test "a press that stays within ten pixels is a tap, whatever the way, the window or the pointer" {
+  set_time_limit(120s)
+  (width, height) = each((568, 320), (550, 490), (360, 740), (1280, 800))
+  tab = open_touch_screen(width, height)
+  by_finger = each(true, false)
+  pieces = [(florists, "Tuck Florists under Patel"), (yellow_clamp, "Clamp from Engines to Quinn")]
+  for (place, offer) in pieces {
+    // Each slip is tried alone, and then the pointer wanders through them all.
+    for path in longest_slips.map(slip => List.filled(1, slip)) + [longest_slips] {
+      slide(tab, place, path, by_finger: by_finger)
+      expect headline(tab) == offer and tab.is_disabled("Undo")
+      tab.press("escape")
+    }
+  }
+}
+
+test "a click that slips off the edge of the board is a tap too" {
+  tab = open_touch_screen(550, 490)
+  save_game(tab, [:clamp(0)])
+  slide(tab, (236.0, layout.row_y(8)), [(8.0, 0.0)], by_finger: false)
+  expect headline(tab) == "Tuck Patel deeper"
 }
