@@ -10,8 +10,9 @@ one has only been tried in Chromium.
     stet release        # writes the site to site/dist
 
 Click one of your pages, or your clamp, to see what a move would do before you make it. Or drag it
-to move at once. *Directory assistance* searches for the most profitable orderings, and *Rules* has
-a worked example and the keys. The game is kept in the browser.
+to move at once. A press that never strays more than 10 pixels of the screen is a click or a tap,
+and makes no move. *Directory assistance* searches for the most profitable orderings, and *Rules*
+has a worked example and the keys. The game is kept in the browser.
 
 The turns until the snap are always beside the glue. With three or fewer left, arrows point at the
 contact that it would take. A tenth move on trial shows its grips before the snap, with 0 turns
@@ -206,6 +207,8 @@ compiler can't prove them.
   forecast or the news of a snap and a riffle.
 - That all of *New game* is in view on a phone held either way, with its five choices and its
   warning.
+- **That a press within 10 pixels only picks**, by finger or mouse, in nine directions and four
+  windows. test/slip.py tries it with Chromium set to scroll as early as it does on Android.
 - Dragging, Undo, saving and two tabs at once.
 
 The sounds run in the tests, but nobody has listened to them.

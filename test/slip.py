@@ -9,9 +9,10 @@ from browser import open_tab
 
 FLORISTS = "document.querySelector('#leaf-5 .heading').getBoundingClientRect().toJSON()"
 OUTCOME = """new Promise(done => setTimeout(done, 300))
-  .then(() => [document.querySelector("#controls h2").textContent, scrollY > 0])"""
+  .then(() => [document.querySelector("#controls h2").textContent, scrollY > 10])"""
 
-# For each slide down the screen, this has the headline afterward, and whether the page has scrolled.
+# For each slide down the screen, this has the headline afterward, and whether it scrolled the page
+# by more than a slip.
 CASES = {
     **{slip: ["Tuck Florists under Patel", False] for slip in (-10, -9, 9, 10)},
     -40: ["Yellow to move", True],

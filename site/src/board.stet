@@ -29,8 +29,10 @@ pub view Board(game: Game) {
     aria-label="The two books"
     on.pointermove={drag.follow(event)}
     on.pointerup={drag.finish(event)}
-    on.pointerleave={drag.let_go()}
-    on.pointercancel={drag.abandon()}
+    on.pointerleave={if not event.touch { drag.let_go(event.client_x, event.client_y) }}
+    on.pointercancel={drag.give_way()}
+    on.touchend={drag.lift(event)}
+    on.touchcancel={drag.abandon()}
     on.touchmove={if drag.holds_clamp { event.prevent_default() }}
   >
     for book in Book.all {
