@@ -260,3 +260,15 @@ test "a game that was won by a snap says so, and one that was won by a later pul
   tab = open_game(moves, seed: seed)
   expect headline(tab) == "The {title} Pages win" and tab.texts(css(".prompt")) == [detail]
 }
+
+test "a clamp in hand foretells a pull now, for as long as it's on the rows where it began" {
+  tab = open_game(idle(60))
+  expect scores(tab) == "Yellow 6 of 10, White 6 of 10"
+  unmoved = "A pull now would take 7 and lose 7, and Yellow would win"
+  tab.click("Move clamp")
+  expect forecast(tab) == unmoved
+  tab.click("Raise")
+  expect forecast(tab) == "A pull after this would take 7 and lose 7, and White would win"
+  tab.click("Lower")
+  expect forecast(tab) == unmoved
+}
