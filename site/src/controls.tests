@@ -1,5 +1,6 @@
+import json
 import test_tabs { css, wait }
-import ./game { Move, Rules }
+import ./game { Move, Rules, game_after }
 import ./playing {
   clinging_game, forecast, grips, headline, idle, open_game, opening_grips, parting_game, pick,
   scores, trainee_moves, tuck,
@@ -271,4 +272,40 @@ test "a clamp in hand foretells a pull now, for as long as it's on the rows wher
   expect forecast(tab) == "A pull after this would take 7 and lose 7, and White would win"
   tab.click("Lower")
   expect forecast(tab) == unmoved
+}
+
+// The line that's true of a pull in this position, as `book` sees it.
+fn true_forecast(when: Str, game: Game, book: Book) -> Text {
+  pulled = game.after(:pull)
+  (takes, loses) = (
+    pulled.gained.of(book) - game.gained.of(book),
+    pulled.gained.of(book.rival()) - game.gained.of(book.rival()),
+  )
+
+  "{when} would take {takes} and lose {loses}" + match pulled.winner {
+    some(winner) => ", and {names.color(winner)} would win"
+    none => if pulled.riffled_at == pulled.turns_taken { ", and bring a riffle" } else { "" }
+  }
+}
+
+// In these positions both books could pull, and a tie would go to whichever did.
+test "whatever is in hand, the pull that's foretold can be called, and does just what was said" {
+  set_time_limit(120s)
+  moves = idle(each(60, 61, 62, 68, 81))
+  (tab, game) = (open_game(moves), game_after(1, moves))
+  for keys in ["", "p", "c", "c down", "c down up", "c up", "c up down", "down", "up", "down c"] {
+    for key in keys.words() { tab.press(key) }
+    said = forecast(tab)
+    when = said.cut_text(" would").0
+    if when == "A pull after this" {
+      expect tab.is_enabled("Make this move")
+      tab.press_in("Make this move", "enter")
+      saved = json.decode<Record>(tab.stored(:local, "game") else panic("nothing is saved"))
+      expect said == true_forecast(when, saved.replay().game, game.to_move)
+      tab.press("u")
+    } else {
+      expect said == true_forecast(when, game, game.to_move)
+      tab.press("escape")
+    }
+  }
 }
