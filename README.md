@@ -14,6 +14,8 @@ to move at once. A press that never strays more than 10 pixels of the screen is 
 and makes no move. *Directory assistance* searches for the most profitable orderings, and *Rules*
 has a worked example and the keys. The game is kept in the browser.
 
+While the clamp in hand is on the rows where it began, the forecast is of "A pull now".
+
 The turns until the snap are always beside the glue. With three or fewer left, arrows point at the
 contact that it would take. A tenth move on trial shows its grips before the snap, with 0 turns
 left, and names the two pages. It also says if a riffle or a win would follow, and a pull's forecast
@@ -166,6 +168,7 @@ compiler can't prove them.
 
 - **All that the page shows.** Page tests compare the numbers, lists and positions with answers
   worked out by hand, and with the rules' own answers at four points in each of eight games.
+- **That a pull's forecast comes true**, with a page, a clamp or a pull in hand, in five positions.
 - **That whole games go as these rules say**, under the old rules and the new. They're compared turn
   by turn with a plain model.
 - **That an old save gets the old rules**, and keeps them through Undo and a reload, and that a new

@@ -91,11 +91,10 @@ view Trying(move: Move) {
   </div>
 }
 
-// A tenth move is followed by its snap, so until the clamp in hand has left its row, the only pull
-// to foretell is one in place of it.
+// Until the clamp in hand has left its row, there's no move for a pull to come after.
 fn forecast_subject(move: Move) -> Str {
   if move == :pull { return "This pull" }
-  if session.position.turns_until_snap() == 1 { "A pull now" } else { "A pull after this" }
+  if hand.can_confirm { "A pull after this" } else { "A pull now" }
 }
 
 view SlideChoice(row: Row, chosen: Slide) {
