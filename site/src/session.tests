@@ -205,6 +205,36 @@ test "the count runs down to the snap, outlasts a reload, and comes back with Un
   expect scores(tab) == "Yellow 0 of 10, White 0 of 10"
 }
 
+test "a game that a pull has won counts down to nothing, until Undo" {
+  set_time_limit(120s)
+  tab = open_game([])
+  tab.click("Mute")
+  steps = "Joiners Usman Hatters Wong Dentists Usman pull Quinn Florists Quinn pull Torres pull"
+  for step in steps.words() {
+    if step == "pull" { tab.click("Call a pull") } else { tuck(tab, step) }
+    wait(if step == "pull" { 4s } else { 600ms })
+  }
+
+  for _ in 0..2 {
+    expect headline(tab) == "The Yellow Pages win"
+    expect scores(tab) == "Yellow 10 of 10, White 3 of 10"
+    expect count(tab) == "Game over" and glue(tab) == "Glue bears 35 a page"
+    tab.reload()
+  }
+
+  tab.click("Undo")
+  expect scores(tab) == "Yellow 7 of 10, White 2 of 10" and count(tab) == "9 turns until the snap"
+  expect glue(tab) == "Glue bears 35 a page and weakens in 8 turns"
+}
+
+test "a game that a snap has won counts down to nothing, until Undo" {
+  tab = open_game(idle(100))
+  expect headline(tab) == "The White Pages win" and scores(tab) == "Yellow 10 of 10, White 10 of 10"
+  expect count(tab) == "Game over" and glue(tab) == "Glue bears 10 a page"
+  tab.click("Undo")
+  expect scores(tab) == "Yellow 9 of 10, White 9 of 10" and count(tab) == "1 turn until the snap"
+}
+
 test "a reload keeps a riffle's glue, and Undo takes back the riffle with its pull" {
   tab = open_game(parting_game + [Move.pull] + idle(9))
   expect glue(tab) == "Glue bears 40 a page and weakens in 1 turn"
