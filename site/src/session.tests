@@ -4,7 +4,7 @@ import ./game { Move, Rules, game_after }
 import ./opponent { Level }
 import ./playing {
   count, forecast, grips, headline, idle, open_game, open_save, opening_grips, parting_game, pick,
-  save_game, scores, tuck,
+  save_game, scores, trainee_moves, tuck,
 }
 import ./search
 
@@ -233,6 +233,22 @@ test "a game that a snap has won counts down to nothing, until Undo" {
   expect count(tab) == "Game over" and glue(tab) == "Glue bears 10 a page"
   tab.click("Undo")
   expect scores(tab) == "Yellow 9 of 10, White 9 of 10" and count(tab) == "1 turn until the snap"
+}
+
+fn promises(tab: BrowserTab) -> List<Text> {
+  words: List<Text> = ["until", "weakens", "weaker", "would take", "would trade"]
+  words.filter(word => tab.has_text(css("main"), word))
+}
+
+test "however a game ends, the page speaks of turns to come just for as long as there are some" {
+  set_time_limit(120s)
+  (seed, rules) = (each(u32(1), u32(2), u32(30), u32(98)), each(Rules.original, Rules.revised))
+  tab = open_game(trainee_moves(seed, 200, rules: rules), seed: seed, rules: rules)
+  expect headline(tab).ends_with("Pages win") and promises(tab) == []
+  expect count(tab) == if rules == :original { "Old rules: no snap" } else { "Game over" }
+  tab.click("Undo")
+  expect promises(tab).has("until") == (rules == :revised)
+  expect promises(tab).has("weakens") or promises(tab).has("weaker")
 }
 
 test "a reload keeps a riffle's glue, and Undo takes back the riffle with its pull" {
