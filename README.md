@@ -16,11 +16,14 @@ has a worked example and the keys. The game is kept in the browser.
 
 While the clamp in hand is on the rows where it began, the forecast is of "A pull now".
 
-The turns until the snap are always beside the glue. With three or fewer left, arrows point at the
-contact that it would take. A tenth move on trial shows its grips before the snap, with 0 turns
+The turns until the snap are beside the glue. With three or fewer left, arrows point at the contact
+that it would take. A tenth move on trial shows its grips before the snap, with 0 turns
 left, and names the two pages. It also says if a riffle or a win would follow, and a pull's forecast
 says so of a riffle even if only the other book could call that pull. A snap or a riffle then plays
 out for a second or two, in which nobody can move, unless you've asked for reduced motion.
+
+Once the scores show a winner, the count reads "Game over", and the glue's line says only what it
+bears. An old game keeps "Old rules: no snap".
 
 On a phone on its side, which is any window from 540 to 1100 pixels wide and at most 500 high, the
 column fills the height, with the scores and the turn's controls beside it. The rest may need a
@@ -169,6 +172,7 @@ compiler can't prove them.
 - **All that the page shows.** Page tests compare the numbers, lists and positions with answers
   worked out by hand, and with the rules' own answers at four points in each of eight games.
 - **That a pull's forecast comes true**, with a page, a clamp or a pull in hand, in five positions.
+- **That a finished game counts down to nothing**, whether a pull or a snap won it.
 - **That whole games go as these rules say**, under the old rules and the new. They're compared turn
   by turn with a plain model.
 - **That an old save gets the old rules**, and keeps them through Undo and a reload, and that a new

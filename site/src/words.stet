@@ -79,5 +79,6 @@ pub fn glue_note(game: Game) -> Text {
 
 pub fn snap_note(game: Game) -> Text {
   turns = game.turns_until_snap() else return "Old rules: no snap"
+  if game.winner is not none { return "Game over" }
   "{turns.with_noun("turn", "turns")} until the snap"
 }
