@@ -11,37 +11,32 @@ one has only been tried in Chromium.
 
 Click one of your pages, or your clamp, to see what a move would do before you make it. Or drag it
 to move at once. A press that never strays more than 10 pixels of the screen is a click or a tap,
-and makes no move. *Directory assistance* searches for the most profitable orderings, and *Rules*
-has a worked example and the keys. The game is kept in the browser.
+and makes no move. While the clamp in hand is on the rows where it began, the forecast begins
+"A pull now".
 
-While the clamp in hand is on the rows where it began, the forecast is of "A pull now".
+*Directory assistance* searches for the most profitable orderings. A tip's profit is that of the
+sequel shown, and the rival may do better. *Rules* has a worked example and the keys. The game is
+kept in the browser. A screen reader isn't told which move is in hand, and *Mute* lets a sound that
+has begun finish.
 
 The turns until the snap are beside the glue. With three or fewer left, arrows point at the contact
-that it would take. A tenth move on trial shows its grips before the snap, with 0 turns
-left, and names the two pages. It also says if a riffle or a win would follow, and a pull's forecast
-says so of a riffle even if only the other book could call that pull. A snap or a riffle then plays
-out for a second or two, in which nobody can move, unless you've asked for reduced motion.
+that it would take. A tenth move on trial shows its grips before the snap, with 0 turns left, and
+names the two pages. It also says if a riffle or a win would follow, and a pull's forecast says so
+of a riffle even if only the other book could call that pull. A snap or a riffle then plays out for
+a second or two, in which nobody can move, unless you've asked for reduced motion.
 
 Once the scores show a winner, the count reads "Game over", and the glue's line says only what it
 bears. An old game keeps "Old rules: no snap".
 
 On a phone on its side, which is any window from 540 to 1100 pixels wide and at most 500 high, the
-column fills the height, with the scores and the turn's controls beside it. The rest may need a
-scroll.
+column fills the height as far as the width allows, with the scores and the turn's controls beside
+it. The rest may need a scroll.
 
 The page is made for any window of at least 360 by 320 pixels, with the browser's font size from 16
-to 24 pixels. There each strap, grip and score, the glue and the count can be read whole, and nothing
-scrolls sideways. The words beside the board grow with the font, which may take a scroll down. So
-may a short window that isn't a phone on its side. The board's own numbers are sized by the drawing,
-and are 6.7 pixels at the least, or 5.9 while a damaged save's report takes some of its room.
-
-## An open question
-
-**Should the Temp call a pull that doesn't pay?** Its ticket says that it "pulls at its first
-chance". But the computer calls only a pull that wins or takes more than it loses, which is how
-SPEC.md's "only after counting what its own book would lose" is kept, and the ticket doesn't lift
-that rule. So the Temp's first chance is its first pull that pays. Faced with an even trade, a loss
-of pages or a pull that hands over the game, it moves by chance instead.
+to 24 pixels. There each strap, grip and score, the glue and the count can be read whole, and
+nothing scrolls sideways. The words beside the board grow with the font, which may take a scroll
+down. So may a short window that isn't a phone on its side. Straps and grips are sized by the
+drawing, in type of 6.7 pixels at the least, or 5.9 while a damaged save's report takes some room.
 
 ## The game
 
@@ -81,8 +76,8 @@ of pages or a pull that hands over the game, it moves by chance instead.
 - **Its levels are the Temp, the Trainee, the Operator and the Supervisor.** A first visit meets the
   Trainee. The last three look one, two and four turns ahead.
 - **The Temp is for beginners, and makes no plans.**
-  - It pulls at its first chance to win or to take more than it loses, and never holds out for a
-    bigger pull.
+  - It calls only a pull that wins or takes more than it loses. It does so at its first chance, and
+    never holds out for a bigger pull.
   - On any other turn, each tuck, withdrawal and clamp move that it's allowed is equally likely,
     even one that leaves its own pages red, or a tenth move whose snap goes against it.
   - Its luck comes from the deal and the turn, so Undo or a reload doesn't roll the dice again.
@@ -183,9 +178,8 @@ compiler can't prove them.
   on a desktop or a phone held either way, and test/legible.py looks for its ink in a picture of one
   position. The numbers do fade during a pull or a riffle, and the result is stamped over some of
   them for five seconds when a game ends.
-- **That the numbers are whole within the limits above.** test/whole.py scrolls through some hundreds
-  of windows and fonts, in three positions, and test/large_font.py sees the words grow. A number
-  given to whole.py or start_apart.py draws that many windows, with the built site's folder in SITE.
+- **That the numbers are whole within the limits above.** test/whole.py scrolls through over a
+  hundred windows and fonts, in three positions, and test/large_font.py sees the words grow.
 - **The values that the search gives to moves**, and so whether the opponent and the advice are any
   good. A search of three turns is compared with one that doesn't prune. In a position where each
   foresight finds a different move, the Trainee, the Operator and the Supervisor play those of one,
@@ -200,16 +194,16 @@ compiler can't prove them.
 - That a saved game opens against the rival that it had, and a first visit against the Trainee.
 - That a deal has each page once, and that a replay starts from its own deal.
 - That the keys make each kind of move, and reach all the sums. A held key changes the game just as
-  one press does, and Enter after a move's key makes that move or nothing.
+  one press does. On a person's own turn, Enter after a move's key makes that move or nothing.
 - **That Enter keeps a game that's under way**, wherever the focus is but on *Start* or *Undo*.
 - **That two presses on one spot of *New game* keep it too.** They're made at six sizes, and
-  test/start_apart.py finds *Start* at least 24 pixels clear in some hundreds of windows and fonts.
+  test/start_apart.py finds *Start* at least 24 pixels clear in about 200 windows and fonts.
 - **That the page shows the sentence for a damaged or unreadable save**, and for no sound one. It
   covers nothing, and Undo or a new game clears it. It's marked as an alert, but nobody has tried it
   with a screen reader.
-- **That a phone on its side shows the whole game without scrolling**, at six sizes and at each
-  stage of a turn, and that both dialogs can be used. Down to a height of 360 pixels, each number on
-  the board is at least 58% of its size in a window of 1280 by 800.
+- **That a phone on its side shows the whole game without scrolling**, with the usual font, at six
+  sizes and at each stage of a turn, and that both dialogs can be used. Down to a height of 360
+  pixels, each number on the board is at least 58% of its size in a window of 1280 by 800.
 - **That an upright phone does too**, at 360 by 740, 375 by 667 and 390 by 844, even with a two-line
   forecast or the news of a snap and a riffle.
 - That all of *New game* is in view on a phone held either way, with its five choices and its
@@ -232,6 +226,10 @@ It's all in site/src.
 | The drawing | layout, board, books, clamp, gauges, finale |
 | The rest of the page | app, scoreboard, controls, toolbar, notes, sums, history, assistance, new_game, help, example |
 | Wording | names, words |
+
+The scripts in test/ do what a page test can't. Most drive Chromium through test/browser.py. To
+draw more windows after a change of layout, run `stet build`, and then whole.py or start_apart.py as
+in `SITE=site/tmp/site test/whole.py 1000`.
 
 It uses Stet's look and icons, and the dialog, tabs and shortcuts widgets. These parts were left.
 

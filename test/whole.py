@@ -1,5 +1,5 @@
 #!/usr/bin/env python3
-"""Checks that each strap, grip and score, the glue and the count are whole in any window and font."""
+"""Checks that the straps, grips, scores, glue and count are whole in any window and font."""
 import pathlib
 
 from browser import check_windows
@@ -16,7 +16,7 @@ def try_clamp(tab):
     tab.run("document.querySelector('#controls button').click()")
 
 
-# These have the longest lines for the glue and the count, the tallest controls, and the widest scores.
+# These have the longest glue and count, the tallest controls, and the widest scores.
 STATES = {
     "at the opening": lambda tab: tab.open_game([]),
     "with a move on trial": try_clamp,
