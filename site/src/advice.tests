@@ -1,6 +1,7 @@
 import ./deal { deal }
-import ./game { allowed_moves, drying_game, endgame, game_after, late_game, snap_endgame }
-import ./playing { idle, trainee_moves }
+import ./positions {
+  allowed_moves, drying_game, endgame, game_after, idle, late_game, snap_endgame, trainee_moves,
+}
 
 test "a winning pull comes first, and nothing follows it" {
   best = tips(search.finished(late_game(:yellow, 8), foresight))[0]

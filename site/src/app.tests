@@ -1,8 +1,6 @@
 import test_tabs { BoundingBox, BrowserTab, css, open_tab, role }
-import ./playing {
-  count, forecast, grips, headline, idle, open_game, open_screen, opening_grips, parting_game, pick,
-  save_game, trainee_moves,
-}
+import ./playing { count, forecast, grips, headline, open_game, open_screen, pick, save_game }
+import ./positions { idle, opening_grips, parting_game, trainee_moves }
 
 with test_tabs
 

@@ -1,8 +1,8 @@
 import test_tabs { css, open_tab, wait }
 import ./deal
 import ./game { Move }
-import ./playing { forecast, headline, idle, open_game, scores }
-
+import ./playing { forecast, headline, open_game, scores }
+import ./positions { idle }
 import ./search
 
 with test_tabs

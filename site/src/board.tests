@@ -1,7 +1,8 @@
 import test_tabs { BrowserTab, css, open_tab, wait }
 import ./deal { deal }
-import ./game { Move, Rules, game_after }
-import ./playing { grips, idle, open_game, pick, trainee_moves }
+import ./game { Move, Rules }
+import ./playing { grips, open_game, pick }
+import ./positions { game_after, idle, trainee_moves }
 
 with test_tabs
 

@@ -1,10 +1,8 @@
 import json
 import test_tabs { css, wait }
-import ./game { Move, Rules, game_after }
-import ./playing {
-  clinging_game, forecast, grips, headline, idle, open_game, opening_grips, parting_game, pick,
-  scores, trainee_moves, tuck,
-}
+import ./game { Move, Rules }
+import ./playing { forecast, grips, headline, open_game, pick, scores, tuck }
+import ./positions { clinging_game, game_after, idle, opening_grips, parting_game, trainee_moves }
 import ./record { Record }
 
 with test_tabs

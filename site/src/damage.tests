@@ -1,9 +1,7 @@
 import test_tabs { BrowserTab, css, open_tab, role, wait }
-import ./game { Game, Move, Rules, game_after }
-import ./playing {
-  count, grips, headline, idle, open_game, open_save, opening_grips, short_game, short_grips,
-  trainee_moves, tuck,
-}
+import ./game { Game, Move, Rules }
+import ./playing { count, grips, headline, open_game, open_save, tuck }
+import ./positions { game_after, idle, opening_grips, short_game, short_grips, trainee_moves }
 import ./record { Rival }
 
 with test_tabs

@@ -1,5 +1,6 @@
 import test_tabs { BrowserTab, css }
-import ./playing { grips, headline, open_game, open_screen, opening_grips, save_game }
+import ./playing { grips, headline, open_game, open_screen, save_game }
+import ./positions { opening_grips }
 
 with test_tabs
 

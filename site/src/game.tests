@@ -1,86 +1,20 @@
-import random
 import ./column { Leaf }
 import ./deal { deal }
 import ./names
-import ./playing { clinging_game, idle, parting_game }
+import ./positions {
+  clinging_game, even_trade, game_after, idle, late_game, lopsided_game, parting_game, tense_game,
+}
 import ./sketch { column_of }
 
-// With fresh glue, a pull here tears out two white pages and the yellow page between them.
-pub fn tense_game(to_move: Book) -> Game {
-  sketch = "w1 w1 w1 w1 w1 w1 w1 w1 y1 y1 y1 y1 w3 y3 w3 y1"
-  Game { column: column_of(sketch, yellow_clamp: 0, white_clamp: 0), to_move }
-}
-
-// The same, after each book has gained as many pages as the other.
-pub fn late_game(to_move: Book, gained: Int) -> Game {
-  require 0 <= gained < pages_to_win
-
-  Game { ..tense_game(to_move), gained: Both { yellow: gained, white: gained } }
-}
-
-// The same pull, when White has gained nine pages to seven.
-pub fn lopsided_game(to_move: Book) -> Game {
-  sketch = "w1 w1 w1 w1 w1 w1 w1 w1 w1 w1 y1 y1 w3 y3 w3 y1"
-  column = column_of(sketch, yellow_clamp: 0, white_clamp: 0)
-  Game { column, to_move, gained: Both { yellow: 7, white: 9 } }
-}
-
-// A pull here swaps the yellow page in row 17 for the white one under it.
-pub fn even_trade(to_move: Book, gained: Int) -> Game {
-  require 0 <= gained < pages_to_win
-
-  sketch = "y1 y1 y1 y1 y1 y1 y1 y1 w1 w1 w1 w1 w1 w1 w1 w1 w1 y2 w1 y1"
-  column = column_of(sketch, yellow_clamp: 0, white_clamp: 0)
-  Game { column, to_move, gained: Both { yellow: gained, white: gained } }
-}
-
-// Two turns before the glue weakens, Yellow threatens to tuck the page in row 4 and then pull for
-// the win. White's only way out is to pull first, though that's an even trade.
-pub fn drying_game() -> Game {
-  sketch = "y1 w1 w1 w1 y2 w1 w1 w1 y3 y1 y1 w1 y1 y1 y1 y1 y1 w2 y1 y1"
-  column = column_of(sketch, yellow_clamp: 2, white_clamp: 14)
-  Game { column, turns_taken: 38, gained: Both { yellow: 6, white: 4 } }
-}
-
-// A deal with some pages tucked, just before the glue weakens, and with a score at which a pull
-// would fall one page short of winning.
-pub fn endgame(seed: u32) -> Game {
-  var rng = random.new(seed), leaves = copy deal(seed).column.leaves
-  for _ in 0..rng.below(6) { leaves[rng.below(20)].depth = 2 + rng.below(2) }
-  column = Column(leaves, Both { yellow: rng.below(17), white: rng.below(17) })
-  turns_taken = 10 * rng.below(5) + 8 + rng.below(2)
-  game = Game { column, turns_taken, to_move: Book.all[turns_taken % 2] }
-  tally = game.tally(:yellow)
-  gained = max(0, 9 - max(tally.takes, tally.loses))
-  Game { ..game, gained: Both { yellow: gained, white: gained } }
-}
-
-// A deal with some pages tucked, within three turns of a snap that takes both books to nine or ten.
-pub fn snap_endgame(seed: u32) -> Game {
-  gained = 8 + Int(seed % 2)
-  Game {
-    ..endgame(seed),
-    quiet_turns: 7 + Int(seed / 2 % 3),
-    gained: Both { yellow: gained, white: gained },
-  }
-}
-
-// This is listed apart from the search's own moves, so that it can check them.
-pub fn allowed_moves(game: Game) -> List<Move> {
-  var moves: List<Move> = [:pull]
-  for row in 0..20 { moves.extend([:slide(row, :tuck), :slide(row, :withdraw)]) }
-  for row in 0..17 { moves.push(:clamp(row)) }
-  moves.filter(move => game.allows(move))
-}
-
-// Plays those of the moves that are allowed when their turn comes.
-pub fn game_after(seed: u32, moves: [Move]) -> Game {
-  var game = deal(seed)
-  for move in moves {
-    if game.allows(move) { game = game.after(move) }
-  }
-
-  game
+// No other test module may build a Game from its fields, so positions.tests sets its own up here.
+pub fn game_at(
+  take column: Column,
+  to_move: Book = :yellow,
+  turns_taken: Size = 0,
+  quiet_turns: Size = 0,
+  gained: Both<Int> = Both { yellow: 0, white: 0 },
+) -> Game {
+  Game { column, to_move, turns_taken, quiet_turns, gained }
 }
 
 test "a player moves only their own pages, and can't pass by leaving the clamp where it is" {

@@ -1,6 +1,7 @@
 import test_tabs { BrowserTab, css, wait }
 import ./game { Move }
-import ./playing { grips, headline, hold, open_game, opening_grips, scores }
+import ./playing { grips, headline, hold, open_game, scores }
+import ./positions { opening_grips }
 
 with test_tabs
 

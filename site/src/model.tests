@@ -2,7 +2,8 @@
 import random
 import ./column { Book, Both, Column, Leaf }
 import ./deal { deal }
-import ./game { Aftermath, Move, Rules, allowed_moves, covers, model_pull }
+import ./game { Aftermath, Move, Rules, covers, model_pull }
+import ./positions { allowed_moves }
 
 data Model {
   leaves: List<Leaf>,

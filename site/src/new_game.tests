@@ -1,9 +1,7 @@
 import json
 import test_tabs { BrowserTab, css, open_tab, wait }
-import ./playing {
-  grips, headline, hold, open_game, open_screen, opening_grips, save_game, short_game, short_grips,
-  trainee_moves, tuck,
-}
+import ./playing { grips, headline, hold, open_game, open_screen, save_game, tuck }
+import ./positions { opening_grips, short_game, short_grips, trainee_moves }
 import ./record { Record }
 
 with test_tabs

@@ -1,20 +1,9 @@
 import crc
 import json
 import ./column { Book, Both }
-import ./deal { deal }
-import ./game { Game, allowed_moves, even_trade, game_after, late_game, lopsided_game, tense_game }
-import ./playing { idle }
-
-fn moves_between(levels: Both<Level>, seed: u32) -> List<Move> {
-  var game = deal(seed), moves = List<Move>()
-  while game.turns_taken < 190 {
-    level = levels.of(game.to_move)
-    move = choose(search.finished(game, level.foresight, pulls: :paying), level, seed) else break
-    game = game.after(move)
-    moves.push(move)
-  }
-
-  moves
+import ./game { Game }
+import ./positions {
+  allowed_moves, even_trade, game_after, idle, late_game, lopsided_game, moves_between, tense_game,
 }
 
 fn winner_between(levels: Both<Level>, seed: u32) -> Book? {

@@ -1,8 +1,7 @@
 import test_tabs { BrowserTab, becomes_true, css, open_tab, wait }
 import ./game { Move }
-import ./playing {
-  grips, headline, idle, open_game, parting_game, pick, save_game, scores, trainee_moves,
-}
+import ./playing { grips, headline, open_game, pick, save_game, scores }
+import ./positions { idle, parting_game, trainee_moves }
 
 with test_tabs
 

@@ -1,6 +1,8 @@
 import ./deal { deal }
-import ./game { Tally, allowed_moves, even_trade, game_after, late_game, lopsided_game, tense_game }
-import ./playing { idle, parting_game }
+import ./game { Tally }
+import ./positions {
+  allowed_moves, even_trade, game_after, idle, late_game, lopsided_game, parting_game, tense_game,
+}
 
 test "a pull pays if it takes more than it loses" {
   expect pull_pays(tense_game(:yellow))

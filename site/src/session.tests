@@ -1,11 +1,11 @@
 import json
 import test_tabs { BrowserTab, css, open_tab, wait }
-import ./game { Move, Rules, game_after }
+import ./game { Move, Rules }
 import ./opponent { Level }
 import ./playing {
-  count, forecast, grips, headline, idle, open_game, open_save, opening_grips, parting_game, pick,
-  save_game, scores, trainee_moves, tuck,
+  count, forecast, grips, headline, open_game, open_save, pick, save_game, scores, tuck,
 }
+import ./positions { game_after, idle, opening_grips, parting_game, trainee_moves }
 import ./search
 
 with test_tabs

@@ -1,5 +1,6 @@
 import test_tabs { css, wait }
-import ./playing { open_game, pick, trainee_moves }
+import ./playing { open_game, pick }
+import ./positions { trainee_moves }
 
 with test_tabs
 

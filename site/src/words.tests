@@ -1,5 +1,4 @@
-import ./game { allowed_moves, game_after, tense_game }
-import ./playing { idle }
+import ./positions { allowed_moves, game_after, idle, tense_game }
 
 test "the computer's count is told from its own side" {
   turn = Turn { before: tense_game(:white), move: :clamp(1) }
