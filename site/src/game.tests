@@ -66,53 +66,6 @@ test "the glue loses five every ten turns, down to ten" {
   expect games.map(game => game.turns_until_glue_dries()) == [10, 1, 10, 1, none, none]
 }
 
-// Works out a pull in a second way, by counting the notches that two pages both cover.
-pub fn model_pull(column: Column, glue: Int) -> List<Book> {
-  leaves = column.leaves
-  var sizes: List<Int> = [1], held: List<Int> = [0], owners: List<Book> = [leaves[0].book]
-  for row in 1..20 {
-    if leaves[row].book == leaves[row - 1].book {
-      sizes[sizes.size - 1] += 1
-      continue
-    }
-
-    notches = [1, 2, 3, 4, 5].count(at => covers(leaves[row], at) and covers(leaves[row - 1], at))
-    jaws = Book.all.count(book => row - column.clamps.of(book) is 1..=3)
-    held[held.size - 1] += notches * (row + 10 * jaws)
-    held.push(notches * (row + 10 * jaws))
-    sizes.push(1)
-    owners.push(leaves[row].book)
-  }
-
-  var books = List<Book>()
-  for at, book in owners {
-    books.grow_by(sizes[at], if held[at] > glue * sizes[at] { book.rival() } else { book })
-  }
-
-  books
-}
-
-pub fn covers(leaf: Leaf, notch: Int) -> Bool {
-  if leaf.book == :yellow { notch <= 2 + leaf.depth } else { notch >= 4 - leaf.depth }
-}
-
-test "pulls match a plain model, and so do the bundles that are shown" (
-  seed: u32,
-  moves: [Move; 90],
-) {
-  game = game_after(seed, moves)
-  expected = model_pull(game.column, game.glue())
-  if game.allows(:pull) {
-    expect game.moved(:pull).column.leaves.map(leaf => leaf.book) == expected
-  }
-
-  shown = game.bundles().flat_map(bundle => {
-    List.filled(bundle.size(), if bundle.tears() { bundle.book.rival() } else { bundle.book })
-  })
-
-  expect shown == expected
-}
-
 fn grips_of(game: Game) -> Text {
   grip.contacts(game.column).map(contact => "{contact.grip}").join(" ")
 }

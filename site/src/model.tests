@@ -2,8 +2,38 @@
 import random
 import ./column { Book, Both, Column, Leaf }
 import ./deal { deal }
-import ./game { Aftermath, Move, Rules, covers, model_pull }
-import ./positions { allowed_moves }
+import ./game { Aftermath, Move, Rules }
+import ./positions { allowed_moves, game_after }
+
+fn covers(leaf: Leaf, notch: Int) -> Bool {
+  if leaf.book == :yellow { notch <= 2 + leaf.depth } else { notch >= 4 - leaf.depth }
+}
+
+// Works out a pull in a second way, by counting the notches that two pages both cover.
+fn model_pull(column: Column, glue: Int) -> List<Book> {
+  leaves = column.leaves
+  var sizes: List<Int> = [1], held: List<Int> = [0], owners: List<Book> = [leaves[0].book]
+  for row in 1..20 {
+    if leaves[row].book == leaves[row - 1].book {
+      sizes[sizes.size - 1] += 1
+      continue
+    }
+
+    notches = [1, 2, 3, 4, 5].count(at => covers(leaves[row], at) and covers(leaves[row - 1], at))
+    jaws = Book.all.count(book => row - column.clamps.of(book) is 1..=3)
+    held[held.size - 1] += notches * (row + 10 * jaws)
+    held.push(notches * (row + 10 * jaws))
+    sizes.push(1)
+    owners.push(leaves[row].book)
+  }
+
+  var books = List<Book>()
+  for at, book in owners {
+    books.grow_by(sizes[at], if held[at] > glue * sizes[at] { book.rival() } else { book })
+  }
+
+  books
+}
 
 data Model {
   leaves: List<Leaf>,
@@ -89,6 +119,23 @@ fn Model.play(edit self, move: Move, rules: Rules) -> Aftermath {
   if riffles { @riffle() }
   @mover = @mover.rival()
   Aftermath { traded, riffles, winner: @winner }
+}
+
+test "pulls match a plain model, and so do the bundles that are shown" (
+  seed: u32,
+  moves: [Move; 90],
+) {
+  game = game_after(seed, moves)
+  expected = model_pull(game.column, game.glue())
+  if game.allows(:pull) {
+    expect game.moved(:pull).column.leaves.map(leaf => leaf.book) == expected
+  }
+
+  shown = game.bundles().flat_map(bundle => {
+    List.filled(bundle.size(), if bundle.tears() { bundle.book.rival() } else { bundle.book })
+  })
+
+  expect shown == expected
 }
 
 // `restraint` is how seldom a pull is called when it could be.
