@@ -1,5 +1,7 @@
 import test_tabs { BoundingBox, BrowserTab, css, open_tab, role }
-import ./playing { count, forecast, grips, headline, open_game, open_screen, pick, save_game }
+import ./playing {
+  count, forecast, grips, headline, news, open_game, open_screen, pick, press_keys, save_game,
+}
 import ./positions { idle, opening_grips, parting_game, trainee_moves }
 
 with test_tabs
@@ -100,7 +102,7 @@ fn reach(tab: BrowserTab, stage: Stage, is_damaged: Bool = false) {
   var moves = trainee_moves(1, stage.turns, rules: :original)
   if is_damaged { moves.push(:slide(0, :withdraw)) }
   save_game(tab, moves, rival: :computer(:supervisor), rules: :original)
-  for key in stage.keys.words() { tab.press(key) }
+  press_keys(tab, stage.keys)
   expect headline(tab).starts_with(stage.headline)
 }
 
@@ -124,7 +126,7 @@ test "the count and what's foretold are in view with the whole game, on a phone 
     (trainee_moves(77, 21), u32(77), "down", "Glaziers, and bring a riffle"),
   )
   save_game(tab, moves, seed: seed)
-  for key in keys.words() { tab.press(key) }
+  press_keys(tab, keys)
   expect forecast(tab).ends_with(ending) and count(tab).ends_with("until the snap")
   expect tab.count(css("#board .paper")) == 20
   for (width, height) in [(568, 320)] + sideways_phones + upright_phones {
@@ -138,8 +140,7 @@ test "the longest news of a snap, and a win by one, leave the whole game in view
   tab = open_screen(each(false, true))
   (moves, seed) = each((trainee_moves(77, 22), u32(77)), (idle(100), u32(1)))
   save_game(tab, moves, rival: :computer(:supervisor), seed: seed)
-  news = tab.texts(css(".news"))[0]
-  expect news.starts_with("The Supervisor counted") and news.contains("The snap traded")
+  expect news(tab).starts_with("The Supervisor counted") and news(tab).contains("The snap traded")
   for (width, height) in [(1280, 800), (568, 320)] + sideways_phones + upright_phones {
     tab.resize(width, height)
     expect_game_in_view(tab, width, height)

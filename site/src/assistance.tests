@@ -1,7 +1,7 @@
 import test_tabs { css, open_tab, wait }
 import ./deal
 import ./game { Move }
-import ./playing { forecast, headline, open_game, scores }
+import ./playing { forecast, headline, history, open_game, scores }
 import ./positions { idle }
 import ./search
 
@@ -58,7 +58,7 @@ test "a tip's promise comes true when its turns are played out" {
   tip = tips[each(0, 1, 2)]
   tab = open_game([Move.clamp(16), tip.move] + tip.sequel.map(turn => turn.move))
   expect tab.count(css(".book-white .won")) - tab.count(css(".book-yellow .won")) == tip.profit
-  expect tab.count(css(".history li")) == 4
+  expect history(tab).size == 4
 }
 
 test "at nine all, with one turn until the snap, all three tips say that they win" {

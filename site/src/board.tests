@@ -1,7 +1,7 @@
 import test_tabs { BrowserTab, css, open_tab, wait }
 import ./deal { deal }
 import ./game { Move, Rules }
-import ./playing { grips, open_game, pick }
+import ./playing { grips, open_game, pick, press_keys }
 import ./positions { game_after, idle, trainee_moves }
 
 with test_tabs
@@ -9,7 +9,7 @@ with test_tabs
 // The figures here were worked out by hand from this deal, which is yywywyyywwwywywwywyw.
 test "every contact shows its grip, and every bundle its strain" {
   tab = open_tab("/")
-  expect tab.texts(css(".contact")).join(" ") == "12 13 14 5 18 11 12 13 14 16 17 18 19"
+  expect grips(tab) == "12 13 14 5 18 11 12 13 14 16 17 18 19"
   expect tab.texts(css(".strap.book-yellow")).join(" ")
     == "12/80 27/40 23/120 23/40 27/40 33/40 37/40"
   expect tab.texts(css(".strap.book-white")).join(" ")
@@ -249,6 +249,6 @@ test "the mark's arrows cover no page, grip, strap or clamp" {
     arrows = tab.bounding_boxes(css(".snap-mark path"))
     others = tab.bounding_boxes(css("#board :is(.paper, .contact, .strap, .knob, .frame, text)"))
     expect arrows.size == 2 and not arrows.any(arrow => others.any(box => box.overlaps(arrow)))
-    for key in ["c", "up"] { tab.press(key) }
+    press_keys(tab, "c up")
   }
 }

@@ -1,7 +1,9 @@
-import json
 import test_tabs { css, wait }
 import ./game { Move, Rules }
-import ./playing { forecast, grips, headline, open_game, pick, scores, tuck }
+import ./playing {
+  forecast, glue, grips, headline, history, news, open_game, pick, press_keys, prompt, saved_game,
+  scores, tuck,
+}
 import ./positions { clinging_game, game_after, idle, opening_grips, parting_game, trainee_moves }
 import ./record { Record }
 
@@ -76,9 +78,9 @@ test "the glue weakens when the scoreboard says that it will" {
     tuck(tab, heading)
   }
 
-  expect tab.texts(css(".glue")) == ["Glue bears 40 a page and weakens in 1 turn"]
+  expect glue(tab) == "Glue bears 40 a page and weakens in 1 turn"
   tuck(tab, "Quinn")
-  expect tab.texts(css(".glue")) == ["Glue bears 35 a page and weakens in 10 turns"]
+  expect glue(tab) == "Glue bears 35 a page and weakens in 10 turns"
   expect tab.texts(css(".strap")).last() == "19/35"
 }
 
@@ -106,7 +108,7 @@ test "a pull counts even if the page is reloaded in the middle of it" {
   tab.click("Call a pull")
   tab.reload()
   expect scores(tab) == "Yellow 1 of 10, White 2 of 10"
-  expect tab.texts(css(".news")) == ["White pulled, took 2 pages and lost 1."]
+  expect news(tab) == "White pulled, took 2 pages and lost 1."
 }
 
 test "a double click makes one move, and doesn't call the next player's pull" {
@@ -128,9 +130,9 @@ test "the ending names the winner, and gives the score from its side" {
     ),
   )
   tab = open_game(trainee_moves(seed, 200, rules: :original), seed: seed, rules: :original)
-  expect headline(tab) == "The {title} Pages win" and tab.texts(css(".prompt")) == [detail]
+  expect headline(tab) == "The {title} Pages win" and prompt(tab) == detail
   expect tab.texts(css(".stamp strong")) == ["{title} wins"]
-  expect tab.has_text(css(".news"), "{title} pulled")
+  expect news(tab).contains("{title} pulled")
 }
 
 test "the forecast warns of a pull that would hand over the game" {
@@ -236,8 +238,8 @@ test "a turn's one entry tells of its snap and its riffle, and so does the news"
     ),
   )
   tab = open_game(moves, seed: seed)
-  expect tab.texts(css(".news")) == [entry] and tab.texts(css(".history li"))[0] == entry
-  expect tab.count(css(".history li")) == moves.size
+  expect news(tab) == entry and history(tab)[0] == entry
+  expect history(tab).size == moves.size
 }
 
 test "a game that was won by a snap says so, and one that was won by a later pull doesn't" {
@@ -257,7 +259,7 @@ test "a game that was won by a snap says so, and one that was won by a later pul
     (idle(90) + [Move.pull], u32(1), "Yellow", "They gained 16 pages to 13, in 91 turns."),
   )
   tab = open_game(moves, seed: seed)
-  expect headline(tab) == "The {title} Pages win" and tab.texts(css(".prompt")) == [detail]
+  expect headline(tab) == "The {title} Pages win" and prompt(tab) == detail
 }
 
 test "a clamp in hand foretells a pull now, for as long as it's on the rows where it began" {
@@ -292,14 +294,13 @@ test "whatever is in hand, the pull that's foretold can be called, and does just
   moves = idle(each(60, 61, 62, 68, 81))
   (tab, game) = (open_game(moves), game_after(1, moves))
   for keys in ["", "p", "c", "c down", "c down up", "c up", "c up down", "down", "up", "down c"] {
-    for key in keys.words() { tab.press(key) }
+    press_keys(tab, keys)
     said = forecast(tab)
     when = said.cut_text(" would").0
     if when == "A pull after this" {
       expect tab.is_enabled("Make this move")
       tab.press_in("Make this move", "enter")
-      saved = json.decode<Record>(tab.stored(:local, "game") else panic("nothing is saved"))
-      expect said == true_forecast(when, saved.replay().game, game.to_move)
+      expect said == true_forecast(when, saved_game(tab).replay().game, game.to_move)
       tab.press("u")
     } else {
       expect said == true_forecast(when, game, game.to_move)

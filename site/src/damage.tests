@@ -1,6 +1,6 @@
 import test_tabs { BrowserTab, css, open_tab, role, wait }
 import ./game { Game, Move, Rules }
-import ./playing { count, grips, headline, open_game, open_save, tuck }
+import ./playing { count, grips, headline, history, mute, open_game, open_save, press_keys, tuck }
 import ./positions { game_after, idle, opening_grips, short_game, short_grips, trainee_moves }
 import ./record { Rival }
 
@@ -44,7 +44,7 @@ test "a move against the rules is reported by its turn, until Undo" {
   tab = open_game(spoiled_game)
   expect grips(tab) == short_grips and alerts(tab) == [dropped(3)]
   tab.click("Undo")
-  expect tab.texts(css(".history li")) == ["Yellow tucked Florists under Patel."]
+  expect history(tab) == ["Yellow tucked Florists under Patel."]
   expect alerts(tab) == []
 }
 
@@ -52,7 +52,7 @@ test "the computer's move doesn't clear the report" {
   tab = open_game([:slide(7, :tuck), :slide(0, :tuck)], rival: :computer(:trainee))
   expect headline(tab) == "The Trainee is counting…" and alerts(tab) == [dropped(2)]
   wait(5s)
-  expect headline(tab) == "Your move" and tab.count(css(".history li")) == 2
+  expect headline(tab) == "Your move" and history(tab).size == 2
   expect alerts(tab) == [dropped(2)]
 }
 
@@ -81,7 +81,7 @@ test "at any stage of a game, a save is reported just when it lost a turn, and b
   }
 
   tab = open_game(moves, rival: rival)
-  expect tab.count(css(".history li")) == sound.size and alerts(tab) == expected
+  expect history(tab).size == sound.size and alerts(tab) == expected
 
   // The computer may answer meanwhile, and save the game again.
   wait(3s)
@@ -97,7 +97,7 @@ test "any save that can't be read is reported, and again after a reload" {
   expect alerts(tab) == [unreadable]
 }
 
-type Deed = try_move | read_rules | decline_game | move | undo | start_game
+type Deed = try_move | toggle_sound | read_rules | decline_game | move | undo | start_game
 
 test "only a move, an Undo or a new game clears a report, and then in every tab" {
   set_time_limit(120s)
@@ -109,12 +109,13 @@ test "only a move, an Undo or a new game clears a report, and then in every tab"
   }
 
   other = open_tab("/")
-  tab.click("Mute")
+  mute(tab)
   wait(3s)
   could_undo = tab.is_enabled("Undo")
   deed = each(Deed.all)
   match deed {
-    :try_move => for key in ["down", "escape"] { tab.press(key) }
+    :try_move => press_keys(tab, "down escape")
+    :toggle_sound => for button in ["Unmute", "Mute"] { tab.click(button) }
     :read_rules => for button in ["Rules", "Back to the books"] { tab.click(button) }
     :decline_game => for button in ["New game", "Not now"] { tab.click(button) }
     :move => tuck(tab, "Anvils")
@@ -135,7 +136,7 @@ test "a damaged save keeps its rules and its report through the computer's tenth
   tab = open_game(idle(9) + [Move.slide(0, :withdraw)], rival: :computer(:trainee), rules: rules)
   wait(5s)
   tab.reload()
-  expect tab.count(css(".history li")) == 10 and count(tab) == note and alerts(tab) == [dropped(10)]
+  expect history(tab).size == 10 and count(tab) == note and alerts(tab) == [dropped(10)]
 }
 
 test "moves after a win by the snap are damage, though an old game of that length is sound" {

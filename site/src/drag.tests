@@ -1,5 +1,5 @@
 import test_tabs { BrowserTab, css }
-import ./playing { grips, headline, open_game, open_screen, save_game }
+import ./playing { grips, headline, history, news, open_game, open_screen, save_game }
 import ./positions { opening_grips }
 
 with test_tabs
@@ -22,14 +22,14 @@ test "dragging a page inward or downward tucks it" {
   grab(tab, -130.0, 7)
   (x, row) = each((-90.0, 7), (-130.0, 8))
   drop(tab, x, row)
-  expect tab.texts(css(".history li")) == ["Yellow tucked Florists under Patel."]
+  expect history(tab) == ["Yellow tucked Florists under Patel."]
 }
 
 test "dragging a white page to the right withdraws it" {
   tab = open_game([:clamp(0), :slide(10, :tuck), :clamp(1)])
   grab(tab, 130.0, 11)
   drop(tab, 170.0, 11)
-  expect tab.texts(css(".news")) == ["White withdrew Rossi over Glaziers."]
+  expect news(tab) == "White withdrew Rossi over Glaziers."
 }
 
 test "a drag that comes back, or goes a way that the page can't, makes no move" {
@@ -47,7 +47,7 @@ test "a clamp follows a drag as far as the end of the column" {
   point(tab, -79.0, 8)
   expect headline(tab) == "Clamp from Patel to Glaziers"
   drop(tab, -79.0, 19)
-  expect tab.texts(css(".news")) == ["Yellow clamped from Inns to Wong."]
+  expect news(tab) == "Yellow clamped from Inns to Wong."
 }
 
 test "a drag that strays off the board waits to be confirmed" {
@@ -71,7 +71,7 @@ test "on a phone held either way, a finger drags a clamp up and a page sideways"
   tab.finger_down(board, 130.0, layout.row_y(2))
   tab.finger_move(board, 70.0, layout.row_y(2))
   tab.finger_up()
-  expect tab.texts(css(".history li"))
+  expect history(tab)
     == ["White tucked Novak under Cobblers.", "Yellow clamped from Cobblers to Engines."]
 }
 
@@ -120,7 +120,7 @@ test "a tap that slips picks the page or the clamp, and makes no move" {
 test "a slide that's longer than a slip still moves at once" {
   tab = open_touch_screen(844, 390)
   slide(tab, florists, [(each(30.0, 12.0), 0.0)])
-  expect tab.texts(css(".news")) == ["Yellow tucked Florists under Patel."]
+  expect news(tab) == "Yellow tucked Florists under Patel."
   expect headline(tab) == "White to move"
 }
 

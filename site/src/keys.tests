@@ -1,17 +1,14 @@
-import test_tabs { BrowserTab, css, wait }
+import test_tabs { css, wait }
 import ./game { Move }
-import ./playing { grips, headline, hold, open_game, scores }
+import ./playing { grips, headline, history, hold, open_game, open_muted, press_keys, scores }
 import ./positions { opening_grips }
 
 with test_tabs
 
 test "every kind of move can be made by the keys" {
   tab = open_game([])
-  for key in "down down enter up up enter down down w enter c down enter".split(' ') {
-    tab.press(key)
-  }
-
-  expect tab.texts(css(".history li")).reversed() == [
+  press_keys(tab, "down down enter up up enter down down w enter c down enter")
+  expect history(tab).reversed() == [
     "Yellow tucked Bakers under Novak.",
     "White tucked Vogel under Joiners.",
     "Yellow withdrew Bakers over Novak.",
@@ -30,17 +27,17 @@ test "a pull by the keys waits for Enter" {
 
 test "T turns a withdrawal back into a tuck, and U takes a move back" {
   tab = open_game([:slide(0, :tuck), :clamp(0)])
-  for key in ["down", "w"] { tab.press(key) }
+  press_keys(tab, "down w")
   expect headline(tab) == "Withdraw Anvils a notch"
   tab.press("t")
   expect headline(tab) == "Tuck Anvils deeper"
   tab.press("u")
-  expect tab.texts(css(".history li")) == ["Yellow tucked Anvils deeper."]
+  expect history(tab) == ["Yellow tucked Anvils deeper."]
 }
 
 test "the arrows stop at the end of the book" {
   tab = open_game([])
-  for key in ["down", "up", "up"] { tab.press(key) }
+  press_keys(tab, "down up up")
   expect headline(tab) == "Tuck Anvils deeper"
 }
 
@@ -55,17 +52,10 @@ test "Escape calls off a drag" {
   expect headline(tab) == "Yellow to move" and grips(tab) == opening_grips
 }
 
-// Sound would move a test to Chromium, which is slow for one with many cases.
-fn open_muted(moves: List<Move>) -> BrowserTab {
-  tab = open_game(moves)
-  tab.store(:local, "muted", "true")
-  tab
-}
-
 test "holding U takes back one move, and not the whole game" {
   tab = open_game([:clamp(0), :clamp(2), :clamp(3), :clamp(4)])
   hold(tab, "u")
-  expect tab.count(css(".history li")) == 3
+  expect history(tab).size == 3
 }
 
 test "holding any key changes the game just as pressing it once does" {
@@ -74,7 +64,7 @@ test "holding any key changes the game just as pressing it once does" {
   keys = Command.all.map(command => Text(command.keys)) + ["enter", "space"]
   (first, key) = (each("down", "c", "p"), keys[each(0..keys.size)])
   tab = open_muted(moves)
-  for pressed in [first, key] { tab.press(pressed) }
+  press_keys(tab, "{first} {key}")
   once = tab.stored(:local, "game")
 
   tab.close()
@@ -96,7 +86,7 @@ test "Enter doesn't press Undo again when the move in hand can't be made" {
   tab.press("p")
   expect headline(tab) == "Call a pull" and tab.is_disabled("Make this move")
   tab.press("enter")
-  expect tab.count(css(".history li")) == 2
+  expect history(tab).size == 2
 }
 
 test "after any key for a move, Enter makes the move in hand or does nothing" {
@@ -108,5 +98,5 @@ test "after any key for a move, Enter makes the move in hand or does nothing" {
   tab.press(command.keys)
   made = tab.count(css("#confirm:enabled"))
   tab.press("enter")
-  expect tab.count(css(".history li")) == 2 + made and tab.count(css("dialog")) == 0
+  expect history(tab).size == 2 + made and tab.count(css("dialog")) == 0
 }

@@ -1,6 +1,8 @@
 import json
 import test_tabs { BrowserTab, css, open_tab, wait }
-import ./playing { grips, headline, hold, open_game, open_screen, save_game, tuck }
+import ./playing {
+  grips, headline, history, hold, open_game, open_screen, press_keys, save_game, saved_game, tuck,
+}
 import ./positions { opening_grips, short_game, short_grips, trainee_moves }
 import ./record { Record }
 
@@ -8,7 +10,7 @@ with test_tabs
 
 fn expect_short_game(tab: BrowserTab) {
   expect grips(tab) == short_grips
-  expect tab.texts(css(".history li"))
+  expect history(tab)
     == ["White clamped from Dentists to Florists.", "Yellow tucked Florists under Patel."]
 }
 
@@ -82,7 +84,7 @@ fn expect_enter_keeps_game(tab: BrowserTab, game: Record) {
   for _ in 0..4 { tab.press("enter") }
   hold(tab, "enter")
 
-  saved = json.decode<Record>(tab.stored(:local, "game") else panic("nothing is saved"))
+  saved = saved_game(tab)
   expect saved.seed == game.seed and saved.moves[..game.moves.size] == game.moves
 }
 
@@ -101,7 +103,7 @@ test "wherever else the focus is in the dialog, Enter keeps a game, however it g
   tab = open_game(if is_begun_elsewhere { [] } else { game.moves }, rival: game.rival)
   tab.click("New game")
   if is_begun_elsewhere { tab.store(:local, "game", json.encode(game)) }
-  for key in each("", "down", "up", "tab", "tab shift+tab", "escape").words() { tab.press(key) }
+  press_keys(tab, each("", "down", "up", "tab", "tab shift+tab", "escape"))
   expect_enter_keeps_game(tab, game)
 }
 
@@ -125,7 +127,7 @@ test "the temp can be chosen, waits a moment before it answers, and is kept as t
   wait(500ms)
   expect headline(tab) == "The Temp is counting…"
   wait(5s)
-  expect headline(tab) == "Your move" and tab.texts(css(".history li"))[0].starts_with("The Temp ")
+  expect headline(tab) == "Your move" and history(tab)[0].starts_with("The Temp ")
   tab.reload()
   tab.click("New game")
   expect chosen(tab) == ["The Temp"]

@@ -1,4 +1,4 @@
-// Steps that the page tests share.
+// What the page tests share: ways to open the page, to play on it and to read it.
 import json
 import test_tabs { BrowserTab, css, open_blank_tab, open_tab }
 import ./game { Move, Rules }
@@ -13,6 +13,10 @@ pub fn save_game(
 ) {
   tab.store(:local, "game", json.encode(Record { seed, moves, rival, rules }))
   tab.reload()
+}
+
+pub fn saved_game(tab: BrowserTab) -> Record {
+  json.decode<Record>(tab.stored(:local, "game") else panic("nothing is saved"))
 }
 
 pub fn open_game(
@@ -33,11 +37,20 @@ pub fn open_save(text: Str) -> BrowserTab {
   tab
 }
 
+// Sound would move a test to Chromium, which is slow for one with many cases.
+pub fn mute(tab: BrowserTab) { tab.store(:local, "muted", "true") }
+
+pub fn open_muted(moves: List<Move>, seed: u32 = 1) -> BrowserTab {
+  tab = open_game(moves, seed: seed)
+  mute(tab)
+  tab
+}
+
 // A touch screen gets larger buttons and words, which leave less room.
 pub fn open_screen(has_touch: Bool) -> BrowserTab {
   tab = open_blank_tab()
   if has_touch { tab.add_touch_screen() }
-  tab.store(:local, "muted", "true")
+  mute(tab)
   tab.set_reduced_motion(true)
   tab.visit("/")
   tab
@@ -50,6 +63,11 @@ pub fn tuck(tab: BrowserTab, heading: Str) {
   tab.click("Make this move")
 }
 
+// The keys are written with spaces between them, as in "c up enter".
+pub fn press_keys(tab: BrowserTab, keys: Str) {
+  for key in keys.words() { tab.press(key) }
+}
+
 // The last key of a chord such as "shift+up" repeats, as it does if a finger rests on it.
 pub fn hold(tab: BrowserTab, chord: Str) {
   keys = chord.split('+').list()
@@ -58,8 +76,16 @@ pub fn hold(tab: BrowserTab, chord: Str) {
   for key in keys.reversed() { tab.key_up(key) }
 }
 
-pub fn grips(tab: BrowserTab) -> Text { tab.texts(css(".contact")).join(" ") }
-pub fn headline(tab: BrowserTab) -> Text { tab.texts(css("#controls h2")).join(" ") }
-pub fn forecast(tab: BrowserTab) -> Text { tab.texts(css(".forecast")).join(" ") }
-pub fn count(tab: BrowserTab) -> Text { tab.texts(css(".count")).join(" ") }
+fn text_of(tab: BrowserTab, selector: Str) -> Text { tab.texts(css(selector)).join(" ") }
+
+pub fn grips(tab: BrowserTab) -> Text { text_of(tab, ".contact") }
+pub fn news(tab: BrowserTab) -> Text { text_of(tab, ".news") }
+pub fn headline(tab: BrowserTab) -> Text { text_of(tab, "#controls h2") }
+pub fn prompt(tab: BrowserTab) -> Text { text_of(tab, ".prompt") }
+pub fn forecast(tab: BrowserTab) -> Text { text_of(tab, ".forecast") }
+pub fn glue(tab: BrowserTab) -> Text { text_of(tab, ".glue") }
+pub fn count(tab: BrowserTab) -> Text { text_of(tab, ".count") }
 pub fn scores(tab: BrowserTab) -> Text { tab.texts(css(".score p")).join(", ") }
+
+// The latest turn comes first.
+pub fn history(tab: BrowserTab) -> List<Text> { tab.texts(css(".history li")) }

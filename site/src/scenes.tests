@@ -1,20 +1,8 @@
 import test_tabs { BrowserTab, becomes_true, css, open_tab, wait }
-import ./game { Move }
-import ./playing { grips, headline, open_game, pick, save_game, scores }
+import ./playing { grips, headline, open_game, open_muted, pick, press_keys, save_game, scores }
 import ./positions { idle, parting_game, trainee_moves }
 
 with test_tabs
-
-fn open_muted(moves: List<Move>, seed: u32 = 1) -> BrowserTab {
-  tab = open_game(moves, seed: seed)
-  tab.click("Mute")
-  tab
-}
-
-fn make_by_keys(tab: BrowserTab, keys: Str) {
-  for key in keys.words() { tab.press(key) }
-  tab.press("enter")
-}
 
 fn paper(tab: BrowserTab, id: Int, name: Str) -> F64 {
   tab.attribute(css("#leaf-{id} .paper"), name)?.to_float() else panic("a page has a place")
@@ -22,7 +10,7 @@ fn paper(tab: BrowserTab, id: Int, name: Str) -> F64 {
 
 test "after a tenth move, the two pages are seen to cross to the other book" {
   tab = open_muted(idle(9))
-  make_by_keys(tab, "c up")
+  press_keys(tab, "c up enter")
   expect headline(tab) == "Snap!" and grips(tab) == "22 23 4 5 8 11 12 13 14 16 17 18 19"
   expect tab.texts(css(".threatened")) == ["23"] and tab.count(css(".movable")) == 0
   expect paper(tab, 10, "x") == -14.0 and paper(tab, 2, "x") == -236.0
@@ -36,7 +24,7 @@ test "after a tenth move, the two pages are seen to cross to the other book" {
 // Novak rises from row 2 to row 1.
 test "a pull is seen to part the books, and then the pages glide into their riffle" {
   tab = open_muted(parting_game)
-  make_by_keys(tab, "p")
+  press_keys(tab, "p enter")
   expect headline(tab) == "Heave!"
   wait(2300ms)
   expect headline(tab) == "Riffle!" and tab.count(css(".contact")) == 3
@@ -50,7 +38,7 @@ test "a pull is seen to part the books, and then the pages glide into their riff
 
 test "a snap plays out before its riffle" {
   tab = open_muted(trainee_moves(77, 21), seed: 77)
-  make_by_keys(tab, "down")
+  press_keys(tab, "down enter")
   wait(1s)
   expect headline(tab) == "Snap!" and tab.count(css(".contact")) < 5
   wait(1s)
@@ -62,18 +50,18 @@ test "a snap plays out before its riffle" {
 test "with reduced motion, a snap or a riffle is just there" {
   tab = open_muted(idle(9))
   tab.set_reduced_motion(true)
-  make_by_keys(tab, "c up")
+  press_keys(tab, "c up enter")
   expect headline(tab) == "Yellow to move" and paper(tab, 10, "x") == -236.0
 
   save_game(tab, parting_game)
-  make_by_keys(tab, "p")
+  press_keys(tab, "p enter")
   wait(1650ms)
   expect headline(tab) == "Yellow to move" and paper(tab, 10, "y") == 62.0
 }
 
 test "a winning snap is stamped only once it has played out" {
   tab = open_muted(idle(99))
-  make_by_keys(tab, "c down")
+  press_keys(tab, "c down enter")
   wait(1s)
   expect scores(tab) == "Yellow 10 of 10, White 10 of 10" and tab.count(css(".stamp")) == 0
   wait(1s)
@@ -83,14 +71,14 @@ test "a winning snap is stamped only once it has played out" {
 test "nothing can be moved in a snap or a riffle, and Undo from either tab takes back its turn" {
   set_time_limit(120s)
   (moves, keys, time) = each(
-    (idle(9), "c up", 100ms),
-    (idle(9), "c up", 1s),
-    (parting_game, "p", 2s),
-    (parting_game, "p", 2800ms),
+    (idle(9), "c up enter", 100ms),
+    (idle(9), "c up enter", 1s),
+    (parting_game, "p enter", 2s),
+    (parting_game, "p enter", 2800ms),
   )
   (mover, other) = (open_muted(moves), open_tab("/"))
   before = (headline(mover), scores(mover), grips(mover))
-  make_by_keys(mover, keys)
+  press_keys(mover, keys)
   wait(time)
   pick(mover, "Anvils")
   expect headline(mover) is "Snap!" | "Riffle!"

@@ -3,7 +3,8 @@ import test_tabs { BrowserTab, css, open_tab, wait }
 import ./game { Move, Rules }
 import ./opponent { Level }
 import ./playing {
-  count, forecast, grips, headline, open_game, open_save, pick, save_game, scores, tuck,
+  count, forecast, glue, grips, headline, history, mute, news, open_game, open_muted, open_save,
+  pick, prompt, save_game, saved_game, scores, tuck,
 }
 import ./positions { game_after, idle, opening_grips, parting_game, trainee_moves }
 import ./search
@@ -31,8 +32,7 @@ test "a move that's being tried is dropped when another tab moves" {
 test "once a pull is taken back, from either tab, the page shows the game that's saved" {
   set_time_limit(120s)
   moves: List<Move> = [:slide(0, :tuck), :clamp(15), :pull, :clamp(16), :slide(1, :tuck)]
-  (caller, other) = (open_game(moves[..each(2, 3, 5)]), open_tab("/"))
-  caller.click("Mute")
+  (caller, other) = (open_muted(moves[..each(2, 3, 5)]), open_tab("/"))
   caller.click("Call a pull")
   wait(100ms)
   expect headline(caller) == "Heave!"
@@ -75,8 +75,8 @@ test "the computer answers, and its pages can't be moved while it thinks" {
   pick(tab, "Novak")
   expect headline(tab) == "The Trainee is counting…" and grips(tab) == opening_grips
   wait(2s)
-  expect headline(tab) == "Your move" and tab.count(css(".history li")) == 2
-  expect tab.texts(css(".history li")).last() == "You tucked Anvils deeper."
+  expect headline(tab) == "Your move" and history(tab).size == 2
+  expect history(tab).last() == "You tucked Anvils deeper."
 }
 
 test "Undo takes back the computer's answer too, or stops it from coming" {
@@ -92,14 +92,14 @@ test "two tabs make one answer between them" {
   (first, second) = (open_tab("/"), open_tab("/"))
   tuck(first, "Florists")
   wait(5s)
-  expect first.count(css(".history li")) == 2 and grips(first) == grips(second)
+  expect history(first).size == 2 and grips(first) == grips(second)
 }
 
 test "the computer shows its count when it pulls" {
   tab = open_game([:slide(18, :tuck), :clamp(0), :clamp(15)], rival: :computer(:operator))
   expect forecast(tab) == "For you, a pull now would take 0 and lose 1"
   wait(5s)
-  expect tab.texts(css(".news")) == ["The Operator counted 1 to take and 0 to lose, then pulled."]
+  expect news(tab) == "The Operator counted 1 to take and 0 to lose, then pulled."
   expect scores(tab) == "Yellow 0 of 10, White 1 of 10"
 }
 
@@ -107,7 +107,7 @@ test "the computer turns down an even trade" {
   tab = open_tab("/")
   tuck(tab, "Florists")
   wait(5s)
-  expect tab.has_text(css(".news"), "The Trainee counted 1 to take and 1 to lose, then")
+  expect news(tab).contains("The Trainee counted 1 to take and 1 to lose, then")
   expect scores(tab) == "Yellow 0 of 10, White 0 of 10"
 }
 
@@ -150,14 +150,10 @@ test "each level plays the move that its own foresight finds" {
   expect tab.stored(:local, "game") == json.encode(answered)
 }
 
-fn saved_rules(tab: BrowserTab) -> Rules {
-  json.decode<Record>(tab.stored(:local, "game") else panic("nothing is saved")).rules
-}
-
 test "a first visit has the revised rules, and so does the game that replaces an unreadable save" {
   tab = if each(true, false) { open_tab("/") } else { open_save("not JSON") }
   tuck(tab, "Anvils")
-  expect saved_rules(tab) == :revised
+  expect saved_game(tab).rules == :revised
 }
 
 test "a save that names no rules keeps the original ones, until a new game" {
@@ -165,12 +161,10 @@ test "a save that names no rules keeps the original ones, until a new game" {
   tab.click("Undo")
   tab.reload()
   tuck(tab, "Anvils")
-  expect saved_rules(tab) == :original
+  expect saved_game(tab).rules == :original
   for button in ["New game", "Start"] { tab.click(button) }
-  expect saved_rules(tab) == :revised
+  expect saved_game(tab).rules == :revised
 }
-
-fn glue(tab: BrowserTab) -> Text { tab.texts(css(".glue")).join(" ") }
 
 // Moves the clamp to the top four pages, or one row down from there.
 fn idle_on(tab: BrowserTab, moves: [Move]) {
@@ -185,8 +179,7 @@ fn idle_on(tab: BrowserTab, moves: [Move]) {
 test "the count runs down to the snap, outlasts a reload, and comes back with Undo" {
   set_time_limit(120s)
   expect count(open_tab("/")) == "10 turns until the snap"
-  tab = open_game([])
-  tab.click("Mute")
+  tab = open_muted([])
   idle_on(tab, idle(9))
   expect count(tab) == "1 turn until the snap"
   expect grips(tab) == "22 23 14 5 8 11 12 13 14 16 17 18 19"
@@ -195,7 +188,7 @@ test "the count runs down to the snap, outlasts a reload, and comes back with Un
   for _ in 0..2 {
     expect count(tab) == "10 turns until the snap" and headline(tab) == "Yellow to move"
     expect glue(tab) == "Glue bears 35 a page and weakens in 10 turns"
-    expect scores(tab) == "Yellow 1 of 10, White 1 of 10" and tab.count(css(".history li")) == 10
+    expect scores(tab) == "Yellow 1 of 10, White 1 of 10" and history(tab).size == 10
     expect grips(tab) == "23 5 8 11 12 13 14 16 17 18 19"
     tab.reload()
   }
@@ -207,8 +200,7 @@ test "the count runs down to the snap, outlasts a reload, and comes back with Un
 
 test "a game that a pull has won counts down to nothing, until Undo" {
   set_time_limit(120s)
-  tab = open_game([])
-  tab.click("Mute")
+  tab = open_muted([])
   steps = "Joiners Usman Hatters Wong Dentists Usman pull Quinn Florists Quinn pull Torres pull"
   for step in steps.words() {
     if step == "pull" { tab.click("Call a pull") } else { tuck(tab, step) }
@@ -266,10 +258,10 @@ test "a save from before the snap opens as it was, and plays on by the old rules
   set_time_limit(120s)
   four = `{"clamp":0},{"clamp":0},{"clamp":1},{"clamp":1}`
   tab = open_save(`{"seed":1,"rival":"friend","moves":[` + "{four},{four},{four}]}")
-  tab.click("Mute")
+  mute(tab)
   for _ in 0..2 {
     expect grips(tab) == "22 23 24 5 8 11 12 13 14 16 17 18 19"
-    expect scores(tab) == "Yellow 0 of 10, White 0 of 10" and tab.count(css(".history li")) == 12
+    expect scores(tab) == "Yellow 0 of 10, White 0 of 10" and history(tab).size == 12
     expect count(tab) == "Old rules: no snap" and not tab.has_text(css("main"), "saved game")
     for _ in 0..3 { tab.press("u") }
     tab.reload()
@@ -286,11 +278,9 @@ test "a save from before the snap opens as it was, and plays on by the old rules
 test "at nine all, the trainee doesn't pull, and wins by the snap" {
   tab = open_game(idle(99), rival: :computer(:trainee))
   wait(5s)
-  expect headline(tab) == "The White Pages win" and tab.has_text(css(".prompt"), "The snap won it.")
-  expect scores(tab) == "Yellow 10 of 10, White 10 of 10" and tab.count(css(".history li")) == 100
+  expect headline(tab) == "The White Pages win" and prompt(tab).contains("The snap won it.")
+  expect scores(tab) == "Yellow 10 of 10, White 10 of 10" and history(tab).size == 100
 }
-
-fn news(tab: BrowserTab) -> Text { tab.texts(css(".news")).join(" ") }
 
 test "the temp pulls for one page, where the trainee holds out" {
   tab = open_game([:clamp(2)], rival: :computer(:temp))

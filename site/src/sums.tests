@@ -1,5 +1,5 @@
 import test_tabs { css, wait }
-import ./playing { open_game, pick }
+import ./playing { open_game, pick, press_keys }
 import ./positions { trainee_moves }
 
 with test_tabs
@@ -63,7 +63,7 @@ test "the keys reach all the sums that the pointer does, at any stage of a game"
 
 test "the sums keys leave a move in hand, and picking a page brings the sums back to it" {
   tab = open_game([])
-  for key in ["down", "shift+down"] { tab.press(key) }
+  press_keys(tab, "down shift+down")
   expect tab.texts(css(".sums h2")) == ["The grip on Novak"] and tab.is_focused("Make this move")
   tab.press("down")
   expect tab.texts(css(".sums h2")) == ["The grip on Bakers to Cobblers"]
