@@ -3,18 +3,19 @@ import ./playing {
   count, forecast, grips, headline, news, open_game, open_screen, pick, press_keys, save_game,
 }
 import ./positions { idle, opening_grips, parting_game, trainee_moves }
+import ./screens { Screen, phones, resize, sideways_phones }
 
 with test_tabs
 
 test "on a phone, the scores, the whole column and the buttons show at once" {
   tab = open_tab("/")
-  (width, height) = each((360, 740), (390, 780))
-  tab.resize(width, height)
+  screen = each(Screen.narrow_upright, Screen.upright_one_bar)
+  resize(tab, screen)
   pick(tab, "Florists")
   expect not tab.overflows_horizontally(css("html"))
   for target in [css(".score.book-white small"), "Make this move"] {
     box = tab.bounding_box(target)
-    expect box.x + box.width <= F64(width) and box.y + box.height <= F64(height)
+    expect box.x + box.width <= F64(screen.width) and box.y + box.height <= F64(screen.height)
   }
 
   expect not tab.bounding_box(css("#leaf-19 .paper")).overlaps(tab.bounding_box(css("#controls")))
@@ -27,13 +28,9 @@ fn is_within(box: BoundingBox, outer: BoundingBox) -> Bool {
     and box.y + box.height <= outer.y + outer.height
 }
 
-fn window_of(width: Int, height: Int) -> BoundingBox {
-  BoundingBox { x: 0.0, y: 0.0, width: F64(width), height: F64(height) }
-}
-
 // The page hasn't scrolled, and all that a player needs for a turn is in the window and uncovered.
-fn expect_game_in_view(tab: BrowserTab, width: Int, height: Int) {
-  window = window_of(width, height)
+fn expect_game_in_view(tab: BrowserTab, screen: Screen) {
+  window = screen.box()
   expect tab.bounding_box(css("main")).y == 0.0 and not tab.overflows_horizontally(css("html"))
 
   panels = tab.bounding_boxes(css("header, .scoreboard, #controls, .notes"))
@@ -52,16 +49,16 @@ fn expect_game_in_view(tab: BrowserTab, width: Int, height: Int) {
 test "on a phone on its side, a move is tried and made without scrolling" {
   set_time_limit(120s)
   tab = open_game([])
-  (width, height) = each((844, 390), (667, 375), (932, 430))
-  tab.resize(width, height)
-  expect_game_in_view(tab, width, height)
+  screen = each(Screen.sideways, Screen.narrow_sideways, Screen.wide_sideways)
+  resize(tab, screen)
+  expect_game_in_view(tab, screen)
   expect grips(tab) == opening_grips and tab.count(css("#board .paper")) == 20
   expect tab.texts(css(".scoreboard strong")) == ["0", "40", "0"]
   expect tab.texts(css("#controls button")) == ["Move clamp", "Call a pull"]
 
   tab.tap(css(".heading", text: "Florists"))
   expect grips(tab) == "12 13 14 5 17 36 38 11 12 13 14 16 17 18 19"
-  expect_game_in_view(tab, width, height)
+  expect_game_in_view(tab, screen)
   tab.tap("Make this move")
   expect headline(tab) == "White to move"
 }
@@ -70,21 +67,15 @@ test "in a small, squarish window, every strap is whole without scrolling" {
   set_time_limit(120s)
   tab = open_screen(each(false, true))
   straps = css("#board .strap")
-  for (width, height) in [(640, 480), (550, 490), (680, 500)] {
-    tab.resize(width, height)
-    expect_game_in_view(tab, width, height)
+  for screen in [Screen.squarish, Screen.narrow_squarish, Screen.wide_squarish] {
+    resize(tab, screen)
+    expect_game_in_view(tab, screen)
     expect tab.texts(straps).join(" ")
       == "12/80 25/40 27/40 19/40 23/120 29/120 23/40 25/40 27/40 30/80 33/40 35/40 37/40 19/40"
     drawing = tab.bounding_box(css(".drawing"))
     for box in tab.bounding_boxes(straps) { expect is_within(box, drawing) }
   }
 }
-
-const sideways_phones: List<(Int, Int)> = [
-  (844, 390), (667, 375), (932, 430), (740, 360), (915, 412),
-]
-
-const upright_phones: List<(Int, Int)> = [(360, 740), (390, 844), (375, 667)]
 
 // These are a turn or two from a game's end, where the news and the forecast are at their longest.
 table Stage    | turns: Int | keys: Str | headline: Str {
@@ -110,9 +101,9 @@ test "at every stage of a turn, the whole game is in view on a desktop or a phon
   set_time_limit(120s)
   tab = open_screen(each(false, true))
   reach(tab, each(Stage.all))
-  for (width, height) in [(1280, 800), (568, 320)] + sideways_phones + upright_phones {
-    tab.resize(width, height)
-    expect_game_in_view(tab, width, height)
+  for screen in [Screen.desktop] + phones {
+    resize(tab, screen)
+    expect_game_in_view(tab, screen)
   }
 }
 
@@ -129,9 +120,9 @@ test "the count and what's foretold are in view with the whole game, on a phone 
   press_keys(tab, keys)
   expect forecast(tab).ends_with(ending) and count(tab).ends_with("until the snap")
   expect tab.count(css("#board .paper")) == 20
-  for (width, height) in [(568, 320)] + sideways_phones + upright_phones {
-    tab.resize(width, height)
-    expect_game_in_view(tab, width, height)
+  for screen in phones {
+    resize(tab, screen)
+    expect_game_in_view(tab, screen)
   }
 }
 
@@ -141,9 +132,9 @@ test "the longest news of a snap, and a win by one, leave the whole game in view
   (moves, seed) = each((trainee_moves(77, 22), u32(77)), (idle(100), u32(1)))
   save_game(tab, moves, rival: :computer(:supervisor), seed: seed)
   expect news(tab).starts_with("The Supervisor counted") and news(tab).contains("The snap traded")
-  for (width, height) in [(1280, 800), (568, 320)] + sideways_phones + upright_phones {
-    tab.resize(width, height)
-    expect_game_in_view(tab, width, height)
+  for screen in [Screen.desktop] + phones {
+    resize(tab, screen)
+    expect_game_in_view(tab, screen)
   }
 }
 
@@ -151,11 +142,11 @@ test "the report of a damaged save is on the first screen, and hides nothing of 
   set_time_limit(120s)
   tab = open_screen(each(false, true))
   reach(tab, each(Stage.waiting, Stage.choosing, Stage.trying_page, Stage.ended), is_damaged: true)
-  for (width, height) in [(1280, 800), (360, 740), (390, 780)] + sideways_phones {
-    tab.resize(width, height)
-    expect_game_in_view(tab, width, height)
+  for screen in [Screen.desktop, Screen.narrow_upright, Screen.upright_one_bar] + sideways_phones {
+    resize(tab, screen)
+    expect_game_in_view(tab, screen)
     report = tab.bounding_box(role(:alert))
-    expect is_within(report, window_of(width, height))
+    expect is_within(report, screen.box())
     expect not tab.bounding_boxes(css("#board, .scoreboard, #controls, button"))
       .any(box => box.overlaps(report))
   }
@@ -163,8 +154,7 @@ test "the report of a damaged save is on the first screen, and hides nothing of 
 
 test "on an upright phone, a report pushes neither the drawing's foot nor the controls down" {
   tab = open_screen(true)
-  (width, height) = each((360, 740), (390, 780), (375, 667))
-  tab.resize(width, height)
+  resize(tab, each(Screen.narrow_upright, Screen.upright_one_bar, Screen.short_upright))
   feet = [false, true].map(is_damaged => {
     reach(tab, :choosing, is_damaged: is_damaged)
     tab.bounding_boxes(css("#board, #controls")).map(box => (box.y + box.height).round())
@@ -184,11 +174,11 @@ test "turning a phone on its side leaves its numbers large enough to read" {
 
   // The least is what a desktop's drawing, which is 708 pixels high, would show at 416.
   least_drawn = widths(tab, drawn).map(width => width * 416.0 / 708.0)
-  tab.resize(390, 780)
+  resize(tab, :upright_one_bar)
   least = least_drawn + widths(tab, written)
 
-  for (width, height) in sideways_phones {
-    tab.resize(width, height)
+  for screen in sideways_phones {
+    resize(tab, screen)
     for at, shown in widths(tab, drawn) + widths(tab, written) { expect shown >= least[at] }
   }
 }
@@ -197,9 +187,9 @@ test "on a phone on its side, both dialogs can be used" {
   set_time_limit(120s)
   tab = open_screen(true)
   save_game(tab, [:clamp(3)])
-  (width, height) = each((844, 390), (667, 375), (932, 430))
-  tab.resize(width, height)
-  window = window_of(width, height)
+  screen = each(Screen.sideways, Screen.narrow_sideways, Screen.wide_sideways)
+  resize(tab, screen)
+  window = screen.box()
 
   tab.tap("Rules")
   expect is_within(tab.bounding_box(css("dialog")), window)
@@ -222,10 +212,10 @@ test "on a phone held either way, all of New game is in view, and nothing in it 
   tab = open_screen(each(false, true))
   save_game(tab, [:clamp(3)])
   tab.click("New game")
-  for (width, height) in [(568, 320)] + sideways_phones + upright_phones {
-    tab.resize(width, height)
+  for screen in phones {
+    resize(tab, screen)
     dialog = tab.bounding_box(css("dialog"))
-    expect is_within(dialog, window_of(width, height))
+    expect is_within(dialog, screen.box())
 
     // These are the heading, five choices, the warning and two buttons.
     boxes = tab.bounding_boxes(css("dialog :is(h2, label, p, button)"))

@@ -3,6 +3,7 @@ import ./deal { deal }
 import ./game { Move, Rules }
 import ./playing { grips, open_game, pick, press_keys }
 import ./positions { game_after, idle, trainee_moves }
+import ./screens { Screen, resize }
 
 with test_tabs
 
@@ -87,14 +88,14 @@ const crowding: List<Move> = [
 
 test "nothing is drawn over a grip or a strap's numbers" {
   tab = open_game(each([], crowding))
-  (width, height) = each((1280, 800), (360, 740))
-  tab.resize(width, height)
+  screen = each(Screen.desktop, Screen.narrow_upright)
+  resize(tab, screen)
   expect covered_texts(tab, "#board", numbers) == []
 
   controls = tab.bounding_box(css("#controls"))
   for box in tab.bounding_boxes(css("#board :is(.contact, .strap) text")) {
-    expect box.x >= 0.0 and box.x + box.width <= F64(width)
-    expect box.y >= 0.0 and box.y + box.height <= F64(height)
+    expect box.x >= 0.0 and box.x + box.width <= F64(screen.width)
+    expect box.y >= 0.0 and box.y + box.height <= F64(screen.height)
     expect box.height >= 9.0 and not box.overlaps(controls)
   }
 }
@@ -125,8 +126,7 @@ fn tucks(turns: Int) -> List<Move> {
 test "nothing is drawn over a word or a number, wherever either clamp is among the deepest pages" {
   set_time_limit(120s)
   tab = open_game(tucks(40) + each(List<Move>(), List.filled(1, Move.clamp(0))), rules: :original)
-  (width, height) = each((1280, 800), (360, 740), (667, 375))
-  tab.resize(width, height)
+  resize(tab, each(Screen.desktop, Screen.narrow_upright, Screen.narrow_sideways))
   tab.set_reduced_motion(true)
   tab.press("c")
   for _ in 0..6 { tab.press("up") }
@@ -144,8 +144,7 @@ test "once the page has settled, nothing on the desk covers a number at any stag
   (seed, turns) = each((u32(2), 18), (u32(1), 200), (u32(30), 200))
   rules = each(Rules.original, Rules.revised)
   tab = open_game(trainee_moves(seed, turns, rules: rules), seed: seed, rules: rules)
-  (width, height) = each((1280, 800), (360, 740))
-  tab.resize(width, height)
+  resize(tab, each(Screen.desktop, Screen.narrow_upright))
   wait(6s)
   expect covered_texts(tab, ".desk", numbers) == []
 }
@@ -242,8 +241,7 @@ test "the mark follows a move on trial, and names its pages for a screen reader"
 test "the mark's arrows cover no page, grip, strap or clamp" {
   set_time_limit(120s)
   tab = open_game(each(idle(9), tucks(9)))
-  (width, height) = each((1280, 800), (360, 740), (667, 375))
-  tab.resize(width, height)
+  resize(tab, each(Screen.desktop, Screen.narrow_upright, Screen.narrow_sideways))
   tab.set_reduced_motion(true)
   for _ in 0..2 {
     arrows = tab.bounding_boxes(css(".snap-mark path"))

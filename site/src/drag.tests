@@ -1,6 +1,7 @@
 import test_tabs { BrowserTab, css }
 import ./playing { grips, headline, history, news, open_game, open_screen, save_game }
 import ./positions { opening_grips }
+import ./screens { Screen, resize }
 
 with test_tabs
 
@@ -62,8 +63,7 @@ test "a drag that strays off the board waits to be confirmed" {
 
 test "on a phone held either way, a finger drags a clamp up and a page sideways" {
   tab = open_game([])
-  (width, height) = each((390, 700), (667, 375))
-  tab.resize(width, height)
+  resize(tab, each(Screen.upright_two_bars, Screen.narrow_sideways))
   board = css("#board")
   tab.finger_down(board, -79.0, layout.seam_y(8))
   tab.finger_move(board, -79.0, layout.seam_y(5))
@@ -97,17 +97,10 @@ fn slide(tab: BrowserTab, place: (F64, F64), offsets: [(F64, F64)], by_finger: B
   }
 }
 
-fn open_touch_screen(width: Int, height: Int) -> BrowserTab {
-  tab = open_screen(true)
-  save_game(tab, [])
-  tab.resize(width, height)
-  tab
-}
-
 test "a tap that slips picks the page or the clamp, and makes no move" {
   set_time_limit(120s)
-  (width, height) = each((844, 390), (360, 740))
-  tab = open_touch_screen(width, height)
+  tab = open_screen(true, screen: each(Screen.sideways, Screen.narrow_upright))
+  save_game(tab, [])
   slip = (5.0, each(5.0, -5.0))
   slide(tab, florists, [slip])
   expect headline(tab) == "Tuck Florists under Patel" and tab.is_disabled("Undo")
@@ -118,7 +111,8 @@ test "a tap that slips picks the page or the clamp, and makes no move" {
 }
 
 test "a slide that's longer than a slip still moves at once" {
-  tab = open_touch_screen(844, 390)
+  tab = open_screen(true, screen: :sideways)
+  save_game(tab, [])
   slide(tab, florists, [(each(30.0, 12.0), 0.0)])
   expect news(tab) == "Yellow tucked Florists under Patel."
   expect headline(tab) == "White to move"
@@ -132,8 +126,9 @@ const longest_slips: List<(F64, F64)> = [
 
 test "a press that stays within ten pixels is a tap, whatever the way, the window or the pointer" {
   set_time_limit(120s)
-  (width, height) = each((568, 320), (550, 490), (360, 740), (1280, 800))
-  tab = open_touch_screen(width, height)
+  screen = each(Screen.tiny_sideways, Screen.narrow_squarish, Screen.narrow_upright, Screen.desktop)
+  tab = open_screen(true, screen: screen)
+  save_game(tab, [])
   by_finger = each(true, false)
   pieces = [(florists, "Tuck Florists under Patel"), (yellow_clamp, "Clamp from Engines to Quinn")]
   for (place, offer) in pieces {
@@ -147,7 +142,7 @@ test "a press that stays within ten pixels is a tap, whatever the way, the windo
 }
 
 test "a click that slips off the edge of the board is a tap too" {
-  tab = open_touch_screen(550, 490)
+  tab = open_screen(true, screen: :narrow_squarish)
   save_game(tab, [:clamp(0)])
   slide(tab, (236.0, layout.row_y(8)), [(8.0, 0.0)], by_finger: false)
   expect headline(tab) == "Tuck Patel deeper"

@@ -5,6 +5,7 @@ import ./playing {
 }
 import ./positions { opening_grips, short_game, short_grips, trainee_moves }
 import ./record { Record }
+import ./screens { Screen, resize }
 
 with test_tabs
 
@@ -53,8 +54,11 @@ test "two taps on one spot of New game leave a game, and New game and then Start
   set_time_limit(120s)
   tab = open_screen(true)
   save_game(tab, short_game)
-  (width, height) = each((844, 390), (667, 375), (932, 430), (568, 320), (360, 740), (1280, 800))
-  tab.resize(width, height)
+  screen = each(
+    Screen.sideways, Screen.narrow_sideways, Screen.wide_sideways, Screen.tiny_sideways,
+    Screen.narrow_upright, Screen.desktop,
+  )
+  resize(tab, screen)
   pause = each(600ms, 5s)
   for (across, down) in [(0.5, 0.5), (0.1, 0.1), (0.9, 0.1), (0.1, 0.8), (0.9, 0.8)] {
     tap_new_game_twice(tab, across, down, pause)

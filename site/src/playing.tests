@@ -3,6 +3,7 @@ import json
 import test_tabs { BrowserTab, css, open_blank_tab, open_tab }
 import ./game { Move, Rules }
 import ./record { Record, Rival }
+import ./screens { Screen, resize }
 
 pub fn save_game(
   tab: BrowserTab,
@@ -47,9 +48,10 @@ pub fn open_muted(moves: List<Move>, seed: u32 = 1) -> BrowserTab {
 }
 
 // A touch screen gets larger buttons and words, which leave less room.
-pub fn open_screen(has_touch: Bool) -> BrowserTab {
+pub fn open_screen(has_touch: Bool, screen: Screen = :desktop) -> BrowserTab {
   tab = open_blank_tab()
   if has_touch { tab.add_touch_screen() }
+  resize(tab, screen)
   mute(tab)
   tab.set_reduced_motion(true)
   tab.visit("/")
