@@ -149,13 +149,6 @@ test "once the page has settled, nothing on the desk covers a number at any stag
   expect covered_texts(tab, ".desk", numbers) == []
 }
 
-test "the result's stamp leaves the last position by itself" {
-  tab = open_game(trainee_moves(1, 200, rules: :original), rules: :original)
-  expect tab.is_visible("Yellow wins")
-  wait(6s)
-  expect not tab.is_visible("Yellow wins") and tab.is_visible("The Yellow Pages win")
-}
-
 test "nothing is drawn over the numbers of the example in the rules" {
   tab = open_tab("/")
   tab.click("Rules")

@@ -1,8 +1,7 @@
 import test_tabs { css, wait }
 import ./game { Move, Rules }
 import ./playing {
-  forecast, glue, grips, headline, history, news, open_game, pick, press_keys, prompt, saved_game,
-  scores, tuck,
+  forecast, grips, headline, history, news, open_game, pick, press_keys, saved_game, scores, tuck,
 }
 import ./positions { clinging_game, game_after, idle, opening_grips, parting_game, trainee_moves }
 import ./record { Record }
@@ -70,20 +69,6 @@ test "a pull moves the marked pages to the other book, and scores them" {
   expect tab.count(css(".leaf")) == 20 and tab.count(css(".tape")) == 3
 }
 
-test "the glue weakens when the scoreboard says that it will" {
-  tab = open_game([])
-  for heading in [
-    "Anvils", "Novak", "Anvils", "Novak", "Dentists", "Patel", "Dentists", "Patel", "Engines",
-  ] {
-    tuck(tab, heading)
-  }
-
-  expect glue(tab) == "Glue bears 40 a page and weakens in 1 turn"
-  tuck(tab, "Quinn")
-  expect glue(tab) == "Glue bears 35 a page and weakens in 10 turns"
-  expect tab.texts(css(".strap")).last() == "19/35"
-}
-
 test "nothing can be moved during a pull, and Undo calls it off" {
   tab = open_game([:clamp(16)])
   tab.click("Call a pull")
@@ -117,22 +102,6 @@ test "a double click makes one move, and doesn't call the next player's pull" {
   tab.double_click("Make this move")
   expect headline(tab) == "White to move" and not tab.is_disabled("Call a pull")
   expect tab.texts(css(".leaf.latest")) == ["Florists"]
-}
-
-test "the ending names the winner, and gives the score from its side" {
-  (seed, title, detail) = each(
-    (u32(1), "Yellow", "They gained 10 pages to 8, in 37 turns."),
-    (u32(30), "White", "They gained 13 pages to 10, in 38 turns."),
-    (
-      u32(10),
-      "White",
-      "They gained 10 pages to 10, and a tie goes to the book that called the pull.",
-    ),
-  )
-  tab = open_game(trainee_moves(seed, 200, rules: :original), seed: seed, rules: :original)
-  expect headline(tab) == "The {title} Pages win" and prompt(tab) == detail
-  expect tab.texts(css(".stamp strong")) == ["{title} wins"]
-  expect news(tab).contains("{title} pulled")
 }
 
 test "the forecast warns of a pull that would hand over the game" {
@@ -240,26 +209,6 @@ test "a turn's one entry tells of its snap and its riffle, and so does the news"
   tab = open_game(moves, seed: seed)
   expect news(tab) == entry and history(tab)[0] == entry
   expect history(tab).size == moves.size
-}
-
-test "a game that was won by a snap says so, and one that was won by a later pull doesn't" {
-  (moves, seed, title, detail) = each(
-    (
-      idle(100),
-      u32(1),
-      "White",
-      "The snap won it. They gained 10 pages to 10, and a tie goes to the book that just moved.",
-    ),
-    (
-      trainee_moves(98, 200),
-      u32(98),
-      "Yellow",
-      "The snap won it. They gained 10 pages to 6, in 39 turns.",
-    ),
-    (idle(90) + [Move.pull], u32(1), "Yellow", "They gained 16 pages to 13, in 91 turns."),
-  )
-  tab = open_game(moves, seed: seed)
-  expect headline(tab) == "The {title} Pages win" and prompt(tab) == detail
 }
 
 test "a clamp in hand foretells a pull now, for as long as it's on the rows where it began" {

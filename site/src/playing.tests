@@ -70,6 +70,16 @@ pub fn press_keys(tab: BrowserTab, keys: Str) {
   for key in keys.words() { tab.press(key) }
 }
 
+// Makes some of the `idle` moves by the keys.
+pub fn idle_on(tab: BrowserTab, moves: [Move]) {
+  for move in moves {
+    tab.press("c")
+    for _ in 0..6 { tab.press("up") }
+    if move == :clamp(1) { tab.press("down") }
+    tab.press("enter")
+  }
+}
+
 // The last key of a chord such as "shift+up" repeats, as it does if a finger rests on it.
 pub fn hold(tab: BrowserTab, chord: Str) {
   keys = chord.split('+').list()

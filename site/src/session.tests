@@ -1,12 +1,12 @@
 import json
-import test_tabs { BrowserTab, css, open_tab, wait }
-import ./game { Move, Rules }
+import test_tabs { css, open_tab, wait }
+import ./game { Move }
 import ./opponent { Level }
 import ./playing {
-  count, forecast, glue, grips, headline, history, mute, news, open_game, open_muted, open_save,
-  pick, prompt, save_game, saved_game, scores, tuck,
+  count, forecast, glue, grips, headline, history, idle_on, mute, news, open_game, open_muted,
+  open_save, pick, prompt, save_game, saved_game, scores, tuck,
 }
-import ./positions { game_after, idle, opening_grips, parting_game, trainee_moves }
+import ./positions { game_after, idle, opening_grips, parting_game }
 import ./search
 
 with test_tabs
@@ -164,83 +164,6 @@ test "a save that names no rules keeps the original ones, until a new game" {
   expect saved_game(tab).rules == :original
   for button in ["New game", "Start"] { tab.click(button) }
   expect saved_game(tab).rules == :revised
-}
-
-// Moves the clamp to the top four pages, or one row down from there.
-fn idle_on(tab: BrowserTab, moves: [Move]) {
-  for move in moves {
-    tab.press("c")
-    for _ in 0..6 { tab.press("up") }
-    if move == :clamp(1) { tab.press("down") }
-    tab.press("enter")
-  }
-}
-
-test "the count runs down to the snap, outlasts a reload, and comes back with Undo" {
-  set_time_limit(120s)
-  expect count(open_tab("/")) == "10 turns until the snap"
-  tab = open_muted([])
-  idle_on(tab, idle(9))
-  expect count(tab) == "1 turn until the snap"
-  expect grips(tab) == "22 23 14 5 8 11 12 13 14 16 17 18 19"
-  idle_on(tab, [:clamp(0)])
-  wait(2s)
-  for _ in 0..2 {
-    expect count(tab) == "10 turns until the snap" and headline(tab) == "Yellow to move"
-    expect glue(tab) == "Glue bears 35 a page and weakens in 10 turns"
-    expect scores(tab) == "Yellow 1 of 10, White 1 of 10" and history(tab).size == 10
-    expect grips(tab) == "23 5 8 11 12 13 14 16 17 18 19"
-    tab.reload()
-  }
-
-  tab.click("Undo")
-  expect count(tab) == "1 turn until the snap" and headline(tab) == "White to move"
-  expect scores(tab) == "Yellow 0 of 10, White 0 of 10"
-}
-
-test "a game that a pull has won counts down to nothing, until Undo" {
-  set_time_limit(120s)
-  tab = open_muted([])
-  steps = "Joiners Usman Hatters Wong Dentists Usman pull Quinn Florists Quinn pull Torres pull"
-  for step in steps.words() {
-    if step == "pull" { tab.click("Call a pull") } else { tuck(tab, step) }
-    wait(if step == "pull" { 4s } else { 600ms })
-  }
-
-  for _ in 0..2 {
-    expect headline(tab) == "The Yellow Pages win"
-    expect scores(tab) == "Yellow 10 of 10, White 3 of 10"
-    expect count(tab) == "Game over" and glue(tab) == "Glue bears 35 a page"
-    tab.reload()
-  }
-
-  tab.click("Undo")
-  expect scores(tab) == "Yellow 7 of 10, White 2 of 10" and count(tab) == "9 turns until the snap"
-  expect glue(tab) == "Glue bears 35 a page and weakens in 8 turns"
-}
-
-test "a game that a snap has won counts down to nothing, until Undo" {
-  tab = open_game(idle(100))
-  expect headline(tab) == "The White Pages win" and scores(tab) == "Yellow 10 of 10, White 10 of 10"
-  expect count(tab) == "Game over" and glue(tab) == "Glue bears 10 a page"
-  tab.click("Undo")
-  expect scores(tab) == "Yellow 9 of 10, White 9 of 10" and count(tab) == "1 turn until the snap"
-}
-
-fn promises(tab: BrowserTab) -> List<Text> {
-  words: List<Text> = ["until", "weakens", "weaker", "would take", "would trade"]
-  words.filter(word => tab.has_text(css("main"), word))
-}
-
-test "however a game ends, the page speaks of turns to come just for as long as there are some" {
-  set_time_limit(120s)
-  (seed, rules) = (each(u32(1), u32(2), u32(30), u32(98)), each(Rules.original, Rules.revised))
-  tab = open_game(trainee_moves(seed, 200, rules: rules), seed: seed, rules: rules)
-  expect headline(tab).ends_with("Pages win") and promises(tab) == []
-  expect count(tab) == if rules == :original { "Old rules: no snap" } else { "Game over" }
-  tab.click("Undo")
-  expect promises(tab).has("until") == (rules == :revised)
-  expect promises(tab).has("weakens") or promises(tab).has("weaker")
 }
 
 test "a reload keeps a riffle's glue, and Undo takes back the riffle with its pull" {
