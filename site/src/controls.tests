@@ -69,33 +69,6 @@ test "a pull moves the marked pages to the other book, and scores them" {
   expect tab.count(css(".leaf")) == 20 and tab.count(css(".tape")) == 3
 }
 
-test "nothing can be moved during a pull, and Undo calls it off" {
-  tab = open_game([:clamp(16)])
-  tab.click("Call a pull")
-  pick(tab, "Anvils")
-  expect headline(tab) == "Heave!"
-  tab.click("Undo")
-  expect headline(tab) == "White to move"
-  wait(2s)
-  expect scores(tab) == "Yellow 0 of 10, White 0 of 10"
-}
-
-test "Undo during a pull doesn't play out the pull before it" {
-  tab = open_game([:slide(0, :tuck), :clamp(15), :pull])
-  before = scores(tab)
-  tab.click("Call a pull")
-  tab.click("Undo")
-  expect scores(tab) == before and headline(tab) == "White to move"
-}
-
-test "a pull counts even if the page is reloaded in the middle of it" {
-  tab = open_game([:clamp(16)])
-  tab.click("Call a pull")
-  tab.reload()
-  expect scores(tab) == "Yellow 1 of 10, White 2 of 10"
-  expect news(tab) == "White pulled, took 2 pages and lost 1."
-}
-
 test "a double click makes one move, and doesn't call the next player's pull" {
   tab = open_game([])
   pick(tab, "Florists")

@@ -48,6 +48,13 @@ test "a move against the rules is reported by its turn, until Undo" {
   expect alerts(tab) == []
 }
 
+test "a saved game with a move against the rules goes on from just before that move" {
+  tab = open_game([:slide(2, :tuck), :clamp(3)])
+  expect grips(tab) == opening_grips
+  tuck(tab, "Florists")
+  expect headline(tab) == "White to move"
+}
+
 test "the computer's move doesn't clear the report" {
   tab = open_game([:slide(7, :tuck), :slide(0, :tuck)], rival: :computer(:trainee))
   expect headline(tab) == "The Trainee is counting…" and alerts(tab) == [dropped(2)]
@@ -88,6 +95,13 @@ test "at any stage of a game, a save is reported just when it lost a turn, and b
   expect alerts(tab) == expected
   tab.reload()
   expect alerts(tab) == expected
+}
+
+test "a saved game that can't be read gives way to a new one" {
+  tab = open_tab("/")
+  tab.store(:local, "game", each("not JSON", `{"seed":-1}`, `{"moves":[{"clamp":99}]}`))
+  tab.reload()
+  expect grips(tab) == opening_grips
 }
 
 test "any save that can't be read is reported, and again after a reload" {

@@ -9,6 +9,25 @@ import ./screens { Screen, resize }
 
 with test_tabs
 
+test "a new game asks first, and is dealt afresh" {
+  tab = open_game([:clamp(3)])
+  tab.click("New game")
+  tab.click("Not now")
+  expect headline(tab) == "White to move"
+  tab.click("New game")
+  tab.click("Start")
+  expect tab.is_disabled("Undo") and grips(tab) != opening_grips
+}
+
+test "a new game is against the rival who was chosen" {
+  tab = open_tab("/")
+  tab.click("New game")
+  tab.click("The Supervisor")
+  tab.click("Start")
+  tuck(tab, "Anvils")
+  expect headline(tab) == "The Supervisor is counting…"
+}
+
 fn expect_short_game(tab: BrowserTab) {
   expect grips(tab) == short_grips
   expect history(tab)

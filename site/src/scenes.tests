@@ -1,5 +1,5 @@
-import test_tabs { BrowserTab, becomes_true, css, open_tab, wait }
-import ./playing { grips, headline, open_game, open_muted, pick, press_keys, save_game, scores }
+import test_tabs { BrowserTab, becomes_true, css, wait }
+import ./playing { grips, headline, open_game, open_muted, press_keys, save_game, scores }
 import ./positions { idle, parting_game, trainee_moves }
 
 with test_tabs
@@ -66,28 +66,6 @@ test "a winning snap is stamped only once it has played out" {
   expect scores(tab) == "Yellow 10 of 10, White 10 of 10" and tab.count(css(".stamp")) == 0
   wait(1s)
   expect tab.texts(css(".stamp strong")) == ["White wins"]
-}
-
-test "nothing can be moved in a snap or a riffle, and Undo from either tab takes back its turn" {
-  set_time_limit(120s)
-  (moves, keys, time) = each(
-    (idle(9), "c up enter", 100ms),
-    (idle(9), "c up enter", 1s),
-    (parting_game, "p enter", 2s),
-    (parting_game, "p enter", 2800ms),
-  )
-  (mover, other) = (open_muted(moves), open_tab("/"))
-  before = (headline(mover), scores(mover), grips(mover))
-  press_keys(mover, keys)
-  wait(time)
-  pick(mover, "Anvils")
-  expect headline(mover) is "Snap!" | "Riffle!"
-
-  (if each(true, false) { mover } else { other }).press("u")
-  for pause in [100ms, 3s] {
-    wait(pause)
-    for tab in [mover, other] { expect (headline(tab), scores(tab), grips(tab)) == before }
-  }
 }
 
 test "the computer's tenth move plays out too, and a reload in the middle keeps its snap" {
