@@ -1,25 +1,11 @@
 import test_tabs { BoundingBox, BrowserTab, css, open_tab, role }
 import ./playing {
-  count, forecast, grips, headline, news, open_game, open_screen, pick, press_keys, save_game,
+  count, forecast, grips, headline, news, open_game, open_screen, press_keys, save_game,
 }
 import ./positions { idle, opening_grips, parting_game, trainee_moves }
 import ./screens { Screen, phones, resize, sideways_phones }
 
 with test_tabs
-
-test "on a phone, the scores, the whole column and the buttons show at once" {
-  tab = open_tab("/")
-  screen = each(Screen.narrow_upright, Screen.upright_one_bar)
-  resize(tab, screen)
-  pick(tab, "Florists")
-  expect not tab.overflows_horizontally(css("html"))
-  for target in [css(".score.book-white small"), "Make this move"] {
-    box = tab.bounding_box(target)
-    expect box.x + box.width <= F64(screen.width) and box.y + box.height <= F64(screen.height)
-  }
-
-  expect not tab.bounding_box(css("#leaf-19 .paper")).overlaps(tab.bounding_box(css("#controls")))
-}
 
 fn is_within(box: BoundingBox, outer: BoundingBox) -> Bool {
   outer.x <= box.x
@@ -41,15 +27,18 @@ fn expect_game_in_view(tab: BrowserTab, screen: Screen) {
     expect is_within(box, window) and not panels.any(panel => panel.overlaps(box))
   }
 
-  for box in tab.bounding_boxes(css(".scoreboard p, #controls > *")) {
+  for box in tab.bounding_boxes(css(".scoreboard :is(p, small), #controls > *, #controls button")) {
     expect is_within(box, window) and panels.count(panel => panel.overlaps(box)) == 1
   }
 }
 
-test "on a phone on its side, a move is tried and made without scrolling" {
+test "on a phone held either way, a move is tried and made without scrolling" {
   set_time_limit(120s)
   tab = open_game([])
-  screen = each(Screen.sideways, Screen.narrow_sideways, Screen.wide_sideways)
+  screen = each(
+    Screen.sideways, Screen.narrow_sideways, Screen.wide_sideways, Screen.narrow_upright,
+    Screen.upright_one_bar,
+  )
   resize(tab, screen)
   expect_game_in_view(tab, screen)
   expect grips(tab) == opening_grips and tab.count(css("#board .paper")) == 20

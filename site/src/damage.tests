@@ -48,11 +48,11 @@ test "a move against the rules is reported by its turn, until Undo" {
   expect alerts(tab) == []
 }
 
-test "a saved game with a move against the rules goes on from just before that move" {
+test "play goes on from just before a move against the rules, and a move clears its report" {
   tab = open_game([:slide(2, :tuck), :clamp(3)])
-  expect grips(tab) == opening_grips
+  expect grips(tab) == opening_grips and alerts(tab) == [dropped(1)]
   tuck(tab, "Florists")
-  expect headline(tab) == "White to move"
+  expect headline(tab) == "White to move" and alerts(tab) == []
 }
 
 test "the computer's move doesn't clear the report" {
@@ -97,18 +97,12 @@ test "at any stage of a game, a save is reported just when it lost a turn, and b
   expect alerts(tab) == expected
 }
 
-test "a saved game that can't be read gives way to a new one" {
-  tab = open_tab("/")
-  tab.store(:local, "game", each("not JSON", `{"seed":-1}`, `{"moves":[{"clamp":99}]}`))
+test "any save that can't be read gives way to a new game and a report, and again after a reload" {
+  text = each("", "null", "not JSON", `{"seed":-1}`, `{"moves":[{"clamp":99}]}`, `{"moves":["pu`)
+  tab = open_save(text)
+  expect grips(tab) == opening_grips and alerts(tab) == [unreadable]
   tab.reload()
-  expect grips(tab) == opening_grips
-}
-
-test "any save that can't be read is reported, and again after a reload" {
-  tab = open_save(each("", "null", `{"seed":-1}`, `{"moves":[{"clamp":99}]}`, `{"moves":["pu`))
-  expect alerts(tab) == [unreadable]
-  tab.reload()
-  expect alerts(tab) == [unreadable]
+  expect grips(tab) == opening_grips and alerts(tab) == [unreadable]
 }
 
 type Deed = try_move | toggle_sound | read_rules | decline_game | move | undo | start_game
