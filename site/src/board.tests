@@ -66,6 +66,10 @@ test "a strap's bar fills in proportion to its strain" {
   expect (share - 12.0 / 80.0).abs() < 0.001
 }
 
+test "a strap that's held by three quarters of what it bears is marked as tight" {
+  expect open_game([]).texts(css(".strap.tight")) == ["33/40", "35/40", "37/40"]
+}
+
 // SVG paints in the document's order, so only a shape that comes later can cover a text.
 fn covered_texts(tab: BrowserTab, drawing: Str, texts: Str) -> List<Text> {
   shapes = tab.bounding_boxes(css("{drawing} :not(g, tspan, linearGradient, stop)"))

@@ -1,7 +1,8 @@
 import test_tabs { css, wait }
 import ./game { Move, Rules }
 import ./playing {
-  forecast, grips, headline, history, news, open_game, pick, press_keys, saved_game, scores, tuck,
+  forecast, grips, headline, history, news, open_game, pick, press_keys, prompt, save_game,
+  saved_game, scores, tuck,
 }
 import ./positions { clinging_game, game_after, idle, opening_grips, parting_game, trainee_moves }
 import ./record { Record }
@@ -48,6 +49,30 @@ test "a page that's been tucked can be withdrawn" {
   expect headline(tab) == "Withdraw Florists over Patel"
   tab.click("Make this move")
   expect grips(tab) == "12 13 14 5 18 11 12 13 28 16 17 18 19"
+}
+
+test "a page that can go no deeper is offered a withdrawal, and T doesn't make that a tuck" {
+  tab = open_game([])
+  for heading in ["Anvils", "Patel", "Anvils", "Patel"] { tuck(tab, heading) }
+  pick(tab, "Anvils")
+  for _ in 0..2 {
+    expect headline(tab) == "Withdraw Anvils a notch" and tab.is_disabled("Tuck")
+    expect grips(tab) == "12 13 14 5 54 11 12 13 14 16 17 18 19"
+    tab.press("t")
+  }
+}
+
+test "a pull in hand says what it would do, and can't be made until a rival bundle is red" {
+  tab = open_game([])
+  tab.press("p")
+  expect prompt(tab) == "You can pull once a rival bundle is red."
+  expect forecast(tab) == "This pull would take 0 and lose 0" and tab.is_disabled("Make this move")
+
+  save_game(tab, [:clamp(16)])
+  expect news(tab) == "Yellow clamped from Inns to Wong."
+  tab.press("p")
+  expect prompt(tab) == "Every red bundle changes books."
+  expect forecast(tab) == "This pull would take 2 and lose 1" and tab.is_enabled("Make this move")
 }
 
 test "a pull moves the marked pages to the other book, and scores them" {
@@ -153,6 +178,14 @@ test "a pull's forecast says if a riffle would follow, whichever book could call
   expect forecast(tab) == "This pull would take 2 and lose 0, and bring a riffle"
   pick(tab, "Novak")
   expect forecast(tab) == "A pull after this would take 2 and lose 0, and bring a riffle"
+}
+
+test "a pull's forecast names no winner if the book whose turn it would be couldn't call it" {
+  moves = trainee_moves(25, 28)
+  tab = open_game(moves, seed: 25)
+  expect scores(tab) == "Yellow 9 of 10, White 6 of 10"
+  pick(tab, names.heading(game_after(25, moves).column.leaves[5]))
+  expect forecast(tab) == "A pull after this would take 1 and lose 0"
 }
 
 test "it promises none if five contacts would be left, or under the original rules" {

@@ -1,5 +1,5 @@
-import test_tabs { BrowserTab, css }
-import ./playing { grips, headline, history, news, open_game, open_screen, save_game }
+import test_tabs { BrowserTab, css, open_tab, wait }
+import ./playing { grips, headline, history, news, open_game, open_screen, save_game, tuck }
 import ./positions { opening_grips }
 import ./screens { Screen, resize }
 
@@ -59,6 +59,23 @@ test "a drag that strays off the board waits to be confirmed" {
   tab.pointer_up()
   point(tab, -130.0, 7)
   expect headline(tab) == "Tuck Florists under Patel"
+}
+
+test "a drag lapses when another tab moves" {
+  (first, second) = (open_game([]), open_tab("/"))
+  grab(first, -130.0, 7)
+  point(first, -90.0, 7)
+  expect headline(first) == "Tuck Florists under Patel"
+  tuck(second, "Anvils")
+  wait(1s)
+  drop(first, -80.0, 7)
+  expect headline(first) == "White to move" and history(first) == ["Yellow tucked Anvils deeper."]
+}
+
+test "a right click picks nothing" {
+  tab = open_game([])
+  tab.right_click(css(".heading", text: "Florists"))
+  expect headline(tab) == "Yellow to move" and grips(tab) == opening_grips
 }
 
 test "on a phone held either way, a finger drags a clamp up and a page sideways" {
@@ -146,4 +163,37 @@ test "a click that slips off the edge of the board is a tap too" {
   save_game(tab, [:clamp(0)])
   slide(tab, (236.0, layout.row_y(8)), [(8.0, 0.0)], by_finger: false)
   expect headline(tab) == "Tuck Patel deeper"
+}
+
+// On a desktop, 13 pixels are more than a slip, and too few for a drag.
+test "a click that strays too little for a drag picks on the board, and does nothing off it" {
+  tab = open_screen(false)
+  save_game(tab, [])
+  slide(tab, florists, [(13.0, 0.0)], by_finger: false)
+  expect headline(tab) == "Tuck Florists under Patel" and tab.is_disabled("Undo")
+
+  tab.press("escape")
+  grab(tab, -130.0, 7)
+  tab.point_at(css("h1"), 5.0, 5.0)
+  tab.pointer_up()
+  expect headline(tab) == "Yellow to move"
+}
+
+test "a touch that's interrupted picks nothing, and puts back what it was dragging" {
+  tab = open_screen(true, screen: :sideways)
+  save_game(tab, [])
+  board = css("#board")
+  pixel = layout.height / tab.bounding_box(board).height
+  (place, dx, dy, offer) = each(
+    (florists, 30.0 * pixel, 0.0, "Tuck Florists under Patel"),
+    (florists, 0.0, 0.0, "Yellow to move"),
+    (yellow_clamp, 0.0, -3.0 * layout.row_height, "Clamp from Cobblers to Engines"),
+  )
+  tab.finger_down(board, place.0, place.1)
+  if (dx, dy) != (0.0, 0.0) { tab.finger_move(board, place.0 + dx, place.1 + dy) }
+  expect headline(tab) == offer
+  tab.cancel_touch()
+  expect headline(tab) == "Yellow to move"
+    and grips(tab) == opening_grips
+    and tab.is_disabled("Undo")
 }

@@ -42,6 +42,19 @@ test "a game that was won by a snap says so, and one that was won by a later pul
   expect headline(tab) == "The {title} Pages win" and prompt(tab) == detail
 }
 
+test "a pull past ten pages fills the slots, stamps the loser's name and ends the advice" {
+  tab = open_muted(idle(90))
+  tab.click("Call a pull")
+  wait(2s)
+  expect scores(tab) == "Yellow 16 pages, White 13 pages"
+  expect (tab.count(css(".book-yellow .won")), tab.count(css(".book-white .won"))) == (10, 10)
+  expect tab.texts(css(".stamp small")) == ["The White Pages have been disconnected"]
+  tab.click("Directory assistance")
+  wait(1s)
+  expect tab.count(css(".tip")) == 0
+  expect tab.is_visible("There's advice here whenever it's your move.")
+}
+
 test "the result's stamp leaves the last position by itself" {
   tab = open_game(trainee_moves(1, 200, rules: :original), rules: :original)
   expect tab.is_visible("Yellow wins")

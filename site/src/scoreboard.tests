@@ -41,3 +41,19 @@ test "the count runs down to the snap, outlasts a reload, and comes back with Un
   expect count(tab) == "1 turn until the snap" and headline(tab) == "White to move"
   expect scores(tab) == "Yellow 0 of 10, White 0 of 10"
 }
+
+test "the glue gets no weaker after sixty turns" {
+  expect glue(open_game(idle(59))) == "Glue bears 15 a page and weakens in 1 turn"
+  expect glue(open_game(idle(60))) == "Glue bears 10 a page and gets no weaker"
+}
+
+test "the count is highlighted with three turns or fewer until the snap" {
+  (turns, note, is_near) = each(
+    (6, "4 turns until the snap", false),
+    (7, "3 turns until the snap", true),
+    (9, "1 turn until the snap", true),
+    (10, "10 turns until the snap", false),
+  )
+  tab = open_game(idle(turns))
+  expect count(tab) == note and tab.is_visible(css(".count.near")) == is_near
+}
