@@ -1,10 +1,11 @@
-/* The box is never wider than the drawing, so its height alone sets the scale. In a narrow place the
-   drawing's sides are sliced off, and the limit on its height stops that short of the straps. */
+/* The box is never wider than the drawing, which layout.stet makes 900 units by 688, so its height
+   alone sets the scale. In a narrow place the drawing's sides are sliced off, and the limit on its
+   height stops that short of the straps. */
 svg {
   display: block;
   width: min(100%, var(--board-height) * 900 / 688);
   height: var(--board-height);
-  max-height: 143cqw;
+  max-height: calc(var(--tallest-drawing) * 1cqw);
   margin-inline: auto;
   overflow: visible;
   touch-action: pan-y pinch-zoom;

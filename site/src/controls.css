@@ -26,7 +26,7 @@ button { flex: 1 }
 .news { min-height: 2.7em; color: var(--faint); font-size: 0.85rem; line-height: 1.35 }
 .heave { margin-bottom: 3.5rem; font-size: 3rem; font-style: italic; text-align: center }
 
-@media (max-width: 860px), (min-width: 540px) and (max-width: 1100px) and (max-height: 500px) {
+@container phone (width > 0) {
   section { gap: 0.3rem; min-height: 10.5rem; padding: 0.5rem 1rem; border-radius: 0 }
   section:has(:global(#confirm)) .news { display: none }
   hgroup { display: flex; flex-wrap: wrap; gap: 0 0.5rem; align-items: baseline }

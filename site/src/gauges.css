@@ -1,4 +1,4 @@
-text { font-size: 12px; font-variant-numeric: tabular-nums }
+text { font-size: var(--gauge-digits); font-variant-numeric: tabular-nums }
 
 .tooth { fill: var(--grip) }
 .tag { fill: #08332d; stroke: var(--grip); stroke-width: 1.5 }
@@ -19,9 +19,3 @@ text { font-size: 12px; font-variant-numeric: tabular-nums }
 .tearing .strain { stroke: white }
 .strap.tearing text { fill: white }
 .explained .band { stroke: white; stroke-width: 2 }
-
-/* These are the windows in which the drawing is small. */
-@media (max-width: 600px), (max-width: 860px) and (max-height: 800px),
-  (min-width: 540px) and (max-width: 1100px) and (max-height: 500px) {
-  text { font-size: 14.5px }
-}

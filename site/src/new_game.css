@@ -3,7 +3,7 @@
 
    Start must never open where New game was. Elsewhere New game is at the top of the page, and Start
    at the dialog's foot. Here New game may be at any height on the right, so Start is leftmost. */
-@media (min-width: 540px) and (max-width: 1100px) and (max-height: 500px) {
+@container sideways (width > 0) {
   .new-game { width: min(40rem, 100vw - 1rem); max-width: none; padding-block: 0.75rem }
   form { display: grid; grid-template-columns: 1fr 1fr; gap: 0.5rem 1rem }
   h2, p, footer { margin: 0 }
