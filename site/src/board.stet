@@ -28,12 +28,12 @@ pub view Board(game: Game) {
     role="group"
     aria-label="The two books"
     on.pointermove={drag.follow(event)}
-    on.pointerup={drag.finish(event)}
-    on.pointerleave={if not event.touch { drag.let_go(event.client_x, event.client_y) }}
-    on.pointercancel={drag.give_way()}
-    on.touchend={drag.lift(event)}
-    on.touchcancel={drag.abandon()}
-    on.touchmove={if drag.holds_clamp { event.prevent_default() }}
+    on.touchmove={drag.on_touch_move(event)}
+    on.pointerup={drag.on_pointer_up(event)}
+    on.pointerleave={drag.on_pointer_leave(event)}
+    on.pointercancel={drag.on_pointer_cancel()}
+    on.touchend={drag.on_touch_end(event)}
+    on.touchcancel={drag.interrupt()}
   >
     for book in Book.all {
       <Shading book={book}/>

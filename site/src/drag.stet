@@ -1,4 +1,7 @@
 // A click on a page or a clamp tries a move. A drag tries one too, and makes it on letting go.
+//
+// A press starts in `begin`, and may become a drag in `follow`. Each event that can stop it names
+// an Ending, and `end` says what comes of that.
 import browser
 import ./column { ClampRow, Slide, clamp_span, leaf_count }
 import ./game { Game, Move }
@@ -6,23 +9,43 @@ import ./hand
 import ./layout
 import ./session
 
-// To be a drag, a press has to stray further than a finger slips, in pixels of the screen, and also
-// travel some way in the drawing.
+// How far a finger may slip in a tap, in pixels of the screen.
 const longest_slip = 10.0
-const least_travel = 16.0
+
+// How far a press has to go to become a drag, and a page to be slid, in the drawing's units.
+const shortest_drag = 16.0
+const shortest_slide = 16.0
 
 pub type Piece = leaf(id: Int) | clamp(from: ClampRow)
 
 data Press { piece: Piece, position: Game, pointer: Int, x: F64, y: F64, is_drag: Bool = false }
 
+type Ending =
+  // It was let go over the board.
+  | released
+  // It ended where the board couldn't follow it, which was off its edge or in a scroll.
+  | escaped(x: F64, y: F64)
+  // One finger lifted while another was still down.
+  | pinched
+  // A key, a call or the browser broke in.
+  | interrupted
+
 // Rounding keeps a slip of just the longest length from being lost to an error in a fraction.
-fn Press.is_near(self, x: F64, y: F64) -> Bool { (x - @x).hypot(y - @y).round() <= longest_slip }
+fn Press.is_slip(self, x: F64, y: F64) -> Bool { (x - @x).hypot(y - @y).round() <= longest_slip }
+
+// A press that never became a drag is a tap if it's released, or if it escapes by just a slip.
+fn Press.is_tap(self, ending: Ending) -> Bool {
+  not @is_drag and match ending {
+    :released => true
+    :escaped(x, y) => @is_slip(x, y)
+    :pinched | :interrupted => false
+  }
+}
 
 var latest: Press? = none
 
 // A press lapses if the game changes under it.
 live press = if @latest?.position == session.position { @latest } else { none }
-pub live holds_clamp = @press?.piece is some(:clamp(_))
 
 pub fn begin(piece: Piece, event: PointerEvent) {
   if event.button != 0 { return }
@@ -34,23 +57,60 @@ pub fn begin(piece: Piece, event: PointerEvent) {
 pub fn follow(event: PointerEvent) {
   held = @press else return
   if event.id != held.pointer { return }
-  scale = layout.height / event.height
-  (dx, dy) = ((event.client_x - held.x) * scale, (event.client_y - held.y) * scale)
-  is_slip = held.is_near(event.client_x, event.client_y) or dx.abs() + dy.abs() < least_travel
-  if not held.is_drag and is_slip { return }
+  (x, y, scale) = (event.client_x, event.client_y, layout.height / event.height)
+  (dx, dy) = ((x - held.x) * scale, (y - held.y) * scale)
+  is_drag = held.is_drag or (not held.is_slip(x, y) and dx.abs() + dy.abs() >= shortest_drag)
+  if not is_drag { return }
 
-  @latest = Press { ..held, is_drag: true }
+  @latest = Press { ..held, is_drag }
   if move_for(held.piece, dx, dy) is some(move) { hand.try_move(move) } else { hand.cancel() }
 }
 
-pub fn finish(event: PointerEvent) {
-  held = @press else return
-  if event.id != held.pointer { return }
-  @latest = none
-  if held.is_drag {
-    if hand.can_confirm { hand.confirm() } else { hand.cancel() }
+// A clamp is dragged up and down, which the browser would take for a scroll.
+pub fn on_touch_move(event: BasicEvent) {
+  if @press?.piece is some(:clamp(_)) { event.prevent_default() }
+}
+
+pub fn on_pointer_up(event: PointerEvent) {
+  if @press?.pointer == event.id { end(:released) }
+}
+
+// A finger leaves whenever it lifts or a scroll begins, so its other events speak for it.
+pub fn on_pointer_leave(event: PointerEvent) {
+  if not event.touch { end(:escaped(event.client_x, event.client_y)) }
+}
+
+// The browser has taken the press over, to scroll or zoom. Android does that within a slip, so a
+// press that's no drag is kept until `on_touch_end` hears where it ended.
+pub fn on_pointer_cancel() {
+  if @press?.is_drag == true { end(:interrupted) }
+}
+
+// A finger that the board could follow has been released by now.
+pub fn on_touch_end(event: BasicEvent) {
+  touch = browser.event_of(event.handle)?.as<browser.TouchEvent>() else return
+  if touch.touches.is_empty() and touch.changed_touches.first() is some(finger) {
+    end(:escaped(finger.client_x, finger.client_y))
   } else {
-    pick(held.piece)
+    end(:pinched)
+  }
+}
+
+pub fn interrupt() { end(:interrupted) }
+
+fn end(ending: Ending) {
+  ended = @press
+  @latest = none
+  held = ended else return
+  if held.is_tap(ending) { return pick(held.piece) }
+  if not held.is_drag { return }
+
+  match ending {
+    :released => if hand.can_confirm { hand.confirm() } else { hand.cancel() }
+    :interrupted => hand.cancel()
+
+    // The drag's move stays on trial, to be confirmed or canceled.
+    :escaped(_, _) | :pinched => {}
   }
 }
 
@@ -59,33 +119,6 @@ fn pick(piece: Piece) {
     :leaf(id) => hand.try_leaf(id)
     :clamp(_) => hand.try_clamp(0)
   }
-}
-
-// A drag that strays off the board leaves its move on trial, to be confirmed or canceled. A click
-// that only slips off it still picks.
-pub fn let_go(x: F64, y: F64) {
-  if @press is some(held) and not held.is_drag and held.is_near(x, y) { pick(held.piece) }
-  @latest = none
-}
-
-// The browser has taken the press over, to scroll or zoom. Android does that within a slip, so a
-// press that's no drag is kept until `lift` hears where it ended.
-pub fn give_way() {
-  if @press?.is_drag == true { abandon() }
-}
-
-pub fn lift(event: BasicEvent) {
-  touch = browser.event_of(event.handle)?.as<browser.TouchEvent>() else return
-  if touch.touches.is_empty() and touch.changed_touches.first() is some(finger) {
-    let_go(finger.client_x, finger.client_y)
-  } else {
-    @latest = none
-  }
-}
-
-pub fn abandon() {
-  if @press?.is_drag == true { hand.cancel() }
-  @latest = none
 }
 
 fn move_for(piece: Piece, dx: F64, dy: F64) -> Move? {
@@ -97,7 +130,7 @@ fn move_for(piece: Piece, dx: F64, dy: F64) -> Move? {
       // Both inward and downward mean a tuck, since a tuck goes both ways.
       travel = dy - dx * layout.side_of(game.to_move)
       slide: Slide = if travel > 0.0 { :tuck } else { :withdraw }
-      if travel.abs() < least_travel or not game.column.can_slide(row, slide) { return none }
+      if travel.abs() < shortest_slide or not game.column.can_slide(row, slide) { return none }
       :slide(row, slide)
     }
     :clamp(from) => {

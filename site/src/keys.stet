@@ -24,7 +24,7 @@ var listener = shortcuts.Listener()
 
 pub fn press(event: KeyEvent) {
   command = @listener.press(event, commands) else return
-  drag.abandon()
+  drag.interrupt()
   match command {
     :up => step(-1)
     :down => step(1)
