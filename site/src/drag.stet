@@ -1,7 +1,7 @@
 // A click on a page or a clamp tries a move. A drag tries one too, and makes it on letting go.
 //
-// A press starts in `begin`, and may become a drag in `follow`. Each event that can stop it names
-// an Ending, and `end` says what comes of that.
+// A press starts in `begin`, and may become a drag in `follow`. If something breaks in, `interrupt`
+// calls it off. Otherwise it comes to an Ending, and `end` says what that does.
 import browser
 import ./column { ClampRow, Slide, clamp_span, leaf_count }
 import ./game { Game, Move }
@@ -27,8 +27,6 @@ type Ending =
   | escaped(x: F64, y: F64)
   // One finger lifted while another was still down.
   | pinched
-  // A key, a call or the browser broke in.
-  | interrupted
 
 // Rounding keeps a slip of just the longest length from being lost to an error in a fraction.
 fn Press.is_slip(self, x: F64, y: F64) -> Bool { (x - @x).hypot(y - @y).round() <= longest_slip }
@@ -38,7 +36,7 @@ fn Press.is_tap(self, ending: Ending) -> Bool {
   not @is_drag and match ending {
     :released => true
     :escaped(x, y) => @is_slip(x, y)
-    :pinched | :interrupted => false
+    :pinched => false
   }
 }
 
@@ -83,7 +81,7 @@ pub fn on_pointer_leave(event: PointerEvent) {
 // The browser has taken the press over, to scroll or zoom. Android does that within a slip, so a
 // press that's no drag is kept until `on_touch_end` hears where it ended.
 pub fn on_pointer_cancel() {
-  if @press?.is_drag == true { end(:interrupted) }
+  if @press?.is_drag == true { interrupt() }
 }
 
 // A finger that the board could follow has been released by now.
@@ -96,7 +94,12 @@ pub fn on_touch_end(event: BasicEvent) {
   }
 }
 
-pub fn interrupt() { end(:interrupted) }
+// A key, a call or the browser broke in, so nothing is picked, and a drag is put back. This is
+// apart from `end` because the proofs in app.stet can't follow a shortcut that might make a move.
+pub fn interrupt() {
+  if @press?.is_drag == true { hand.cancel() }
+  @latest = none
+}
 
 fn end(ending: Ending) {
   ended = @press
@@ -107,7 +110,6 @@ fn end(ending: Ending) {
 
   match ending {
     :released => if hand.can_confirm { hand.confirm() } else { hand.cancel() }
-    :interrupted => hand.cancel()
 
     // The drag's move stays on trial, to be confirmed or canceled.
     :escaped(_, _) | :pinched => {}
