@@ -1,7 +1,7 @@
 // Says whose turn it is, and offers that player's moves.
 import icons { Icon }
 import ./column { Book, ClampRow, Row, Slide }
-import ./game { Game, Move }
+import ./game { Aftermath, Game, Move }
 import ./hand
 import ./names
 import ./search
@@ -75,10 +75,10 @@ view Trying(move: Move) {
     :pull if hand.can_confirm => <p class="prompt">"Every red bundle changes books."</p>
     :pull => <p class="prompt">"You can pull once a rival bundle is red."</p>
   }
-  if hand.aftermath is some(aftermath) and aftermath.traded is some(pages) {
+  if hand.aftermath is some(aftermath) and aftermath.snap is some(snap) {
     <p class="forecast">
-      "The snap would trade " <b>{words.pair(pages)}</b>
-      <Upshot riffles={aftermath.riffles} winner={aftermath.winner}/>
+      "The snap would trade " <b>{words.pair(snap.pages)}</b>
+      <Upshot aftermath={aftermath}/>
     </p>
   } else {
     <Forecast when={forecast_subject(move)} game={hand.shown} book={session.position.to_move}/>
@@ -135,16 +135,13 @@ view Forecast(when: Str, game: Game, book: Book) {
     <strong class.gain={tally.takes > 0}>"take {tally.takes}"</strong>
     " and "
     <strong class.loss={tally.loses > 0}>"lose {tally.loses}"</strong>
-    <Upshot
-      riffles={game.pull_riffles()}
-      winner={if game.allows(:pull) { game.after(:pull).winner } else { none }}
-    />
+    <Upshot aftermath={game.pull_aftermath()}/>
   </p>
 }
 
-view Upshot(riffles: Bool, winner: Book?) {
-  if riffles { <b>", and bring a riffle"</b> }
-  if winner is some(book) { <b>", and {names.color(book)} would win"</b> }
+view Upshot(aftermath: Aftermath) {
+  if aftermath.riffle is not none { <b>", and bring a riffle"</b> }
+  if aftermath.winner is some(book) { <b>", and {names.color(book)} would win"</b> }
 }
 
 view Ending(winner: Book) {

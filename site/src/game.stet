@@ -36,8 +36,12 @@ pub Rules is Json
 // What a pull would do, for one of the books.
 pub data Tally { takes: Int, loses: Int }
 
-// What follows a move within its turn. `traded` has the two pages of a snap, with the upper first.
-pub data Aftermath { traded: (Leaf, Leaf)?, riffles: Bool, winner: Book? }
+// What follows a move within its turn. The page foretells, plays out and reports a turn from this.
+pub data Aftermath { snap: Snap? = none, riffle: Riffle? = none, winner: Book? = none }
+
+// Each of these has the positions on either side of it. Of a snap's pages, the upper comes first.
+pub data Snap { pages: (Leaf, Leaf), before: Game, after: Game }
+pub data Riffle { before: Game, after: Game }
 
 pub type Game {
   pub readonly column: Column,
@@ -137,7 +141,9 @@ pub spec fn is_on_schedule(game: Game) -> Bool {
       and game.turns_taken <= 190)
 }
 
-// Every turn goes through here, whether it's a player's, the opponent's or only imagined.
+// Every turn goes through here, whether it's a player's, the opponent's or only imagined. It takes
+// the same steps as `aftermath`, whose claims tie the two, but for the search's speed it keeps none
+// of the positions on the way.
 pub fn Game.after(self, move: Move) -> Game {
   require @allows(move)
 
@@ -250,7 +256,7 @@ pub fn Game.moved(self, move: Move) -> Game {
   }
 }
 
-pub fn Game.is_snap_due(self) -> Bool {
+fn Game.is_snap_due(self) -> Bool {
   claim result == (@rules == :revised and @quiet_turns >= 10 and @winner is none)
 
   @rules == :revised and @quiet_turns >= turns_per_snap and @winner is none
@@ -280,7 +286,7 @@ pub fn Game.snap_pages(self) -> (Leaf, Leaf) {
 }
 
 // The second part of a turn, which changes nothing unless a snap is due.
-pub fn Game.snapped(take self) -> Game {
+fn Game.snapped(take self) -> Game {
   claim if not @is_snap_due() { result == self }
   claim if @is_snap_due() {
     result.column == snap.traded(@column, @snap_row())
@@ -296,7 +302,7 @@ pub fn Game.snapped(take self) -> Game {
 }
 
 // No turn is quiet just after a pull or a snap, and then the glue is a turn old at least.
-pub fn Game.is_riffle_due(self) -> Bool {
+fn Game.is_riffle_due(self) -> Bool {
   @rules == :revised
     and @quiet_turns == 0
     and @glue_age() > 0
@@ -305,25 +311,24 @@ pub fn Game.is_riffle_due(self) -> Bool {
 }
 
 // The last part of a turn, which changes nothing unless a riffle is due.
-pub fn Game.riffled(take self) -> Game {
+fn Game.riffled(take self) -> Game {
   if not @is_riffle_due() { return self }
   Game { ..self, column: riffle.riffled(@column), riffled_at: @turns_taken }
 }
 
-// The page says this before a move is made, and tells it afterward.
 pub fn Game.aftermath(self, move: Move) -> Aftermath {
   require @allows(move)
 
   // The turn then does just what was said.
   claim if @after(move) returns now {
     result.winner == now.winner
-      and result.riffles == (now.riffled_at == now.turns_taken)
-      and (result.traded is none) == (move == :pull or now.gained == @gained)
+      and (result.riffle is not none) == (now.riffled_at == now.turns_taken)
+      and (result.snap is none) == (move == :pull or now.gained == @gained)
   }
 
   // The two pages that are named change books, and no others do.
   claim if @after(move) returns now {
-    if result.traded is some((upper, lower)) {
+    if result.snap?.pages is some((upper, lower)) {
       column = @moved(move).column
       any row in 1..leaf_count {
         column.leaves[row - 1] == upper
@@ -336,21 +341,41 @@ pub fn Game.aftermath(self, move: Move) -> Aftermath {
     }
   }
 
-  moved = @moved(move)
-  traded: (Leaf, Leaf)? = if moved.is_snap_due() { moved.snap_pages() } else { none }
-  snapped = moved.snapped()
-  Aftermath { traded, riffles: snapped.is_riffle_due(), winner: snapped.winner }
-}
+  // The positions lead from the move itself to the end of the turn.
+  spec snapped = result.snap?.after else @moved(move)
+  claim result.snap is none or result.snap?.before == @moved(move)
+  claim result.riffle is none or result.riffle?.before == snapped
+  claim if @after(move) returns now { now == (result.riffle?.after else snapped) }
 
-// Whether a pull here would bring a riffle. That's the same whichever book calls it, so this also
-// answers for a pull that only the other book could call.
-pub fn Game.pull_riffles(self) -> Bool {
-  claim if @allows(:pull) {
-    if @after(:pull) returns now { result == (now.riffled_at == now.turns_taken) }
+  var game = @moved(move), aftermath = Aftermath {}
+  if game.is_snap_due() {
+    after = game.snapped()
+    aftermath.snap = Snap { pages: game.snap_pages(), before: game, after }
+    game = after
   }
 
-  caller = if @allows(:pull) { self } else { Game { ..self, to_move: @to_move.rival() } }
-  caller.allows(:pull) and caller.aftermath(:pull).riffles
+  aftermath.winner = game.winner
+  if game.is_riffle_due() {
+    aftermath.riffle = Riffle { before: game, after: game.riffled() }
+  }
+
+  aftermath
+}
+
+// What's foretold of a pull here, even if the book that's to move can't call one. The same riffle
+// comes whichever book calls it, so that's foretold of the other book's pull too, but a win isn't.
+pub fn Game.pull_aftermath(self) -> Aftermath {
+  claim if @allows(:pull) {
+    if @after(:pull) returns now {
+      (result.riffle is not none) == (now.riffled_at == now.turns_taken)
+        and result.winner == now.winner
+    }
+  }
+
+  if @allows(:pull) { return @aftermath(:pull) }
+  rivals_turn = Game { ..self, to_move: @to_move.rival() }
+  if not rivals_turn.allows(:pull) { return Aftermath {} }
+  Aftermath { riffle: rivals_turn.aftermath(:pull).riffle }
 }
 
 // A pull or a snap can bring both books to ten. The higher total then wins, and a tie goes to the

@@ -93,7 +93,18 @@ fn Model.riffle(edit self) {
   (@glue, @until_weaker) = (40, 10)
 }
 
-fn Model.play(edit self, move: Move, rules: Rules) -> Aftermath {
+// What the model saw follow a move. `traded` has the two pages of a snap, with the upper first.
+data Outcome { traded: (Leaf, Leaf)?, riffles: Bool, winner: Book? }
+
+fn outcome_of(aftermath: Aftermath) -> Outcome {
+  Outcome {
+    traded: aftermath.snap?.pages,
+    riffles: aftermath.riffle is not none,
+    winner: aftermath.winner,
+  }
+}
+
+fn Model.play(edit self, move: Move, rules: Rules) -> Outcome {
   var traded: (Leaf, Leaf)? = none
   @until_snap -= 1
   @until_weaker -= 1
@@ -118,7 +129,7 @@ fn Model.play(edit self, move: Move, rules: Rules) -> Aftermath {
   riffles = rules == :revised and (snaps or move == :pull) and is_parted and @winner is none
   if riffles { @riffle() }
   @mover = @mover.rival()
-  Aftermath { traded, riffles, winner: @winner }
+  Outcome { traded, riffles, winner: @winner }
 }
 
 test "pulls match a plain model, and so do the bundles that are shown" (
@@ -148,8 +159,8 @@ test "whole games match the model, and end by turn 190 under the revised rules" 
     pulls = game.allows(:pull) and rng.below(restraint) == 0
     move = if pulls { Move.pull } else { moves[rng.below(moves.size)] }
     happened = model.play(move, rules)
-    expect game.aftermath(move) == happened
-    if pulls { expect game.pull_riffles() == happened.riffles }
+    expect outcome_of(game.aftermath(move)) == happened
+    if pulls { expect outcome_of(game.pull_aftermath()) == happened }
     game = game.after(move)
 
     expect game.column.leaves == model.leaves and game.gained == model.gained

@@ -35,8 +35,10 @@ pub fn Turn.slid_leaf(self) -> Int? {
 
 pub fn Turn.aftermath(self) -> Aftermath { @before.aftermath(@move) }
 
+// The list of turns asks this of every turn after each move, so it's read from the count, which is
+// quicker than making the move again for its aftermath.
 pub fn Turn.has_snap(self) -> Bool {
-  claim if @aftermath() returns aftermath { result == (aftermath.traded is not none) }
+  claim if @aftermath() returns aftermath { result == (aftermath.snap is not none) }
 
   @move != :pull and @before.turns_until_snap() is some(turns) and turns <= 1
 }

@@ -18,15 +18,15 @@ pub fn scenes_of(turn: Turn, reduces_motion: Bool) -> List<Scene> {
   if turn.move == :pull { scenes.push(Scene { beat: :heave, game: turn.before }) }
   if reduces_motion { return scenes }
 
-  moved = turn.before.moved(turn.move)
-  snapped = moved.snapped()
-  if moved.is_snap_due() {
-    scenes.extend([Scene { beat: :taut, game: moved }, Scene { beat: :trade, game: snapped }])
+  aftermath = turn.aftermath()
+  if aftermath.snap is some(snap) {
+    scenes.push(Scene { beat: :taut, game: snap.before })
+    scenes.push(Scene { beat: :trade, game: snap.after })
   }
 
-  if snapped.is_riffle_due() {
-    if turn.move == :pull { scenes.push(Scene { beat: :parted, game: snapped }) }
-    scenes.push(Scene { beat: :riffle, game: snapped.riffled() })
+  if aftermath.riffle is some(riffle) {
+    if turn.move == :pull { scenes.push(Scene { beat: :parted, game: riffle.before }) }
+    scenes.push(Scene { beat: :riffle, game: riffle.after })
   }
 
   scenes

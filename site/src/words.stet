@@ -24,7 +24,7 @@ pub fn proposal(game: Game, move: Move) -> Text {
 // A turn that was taken, with its snap and its riffle.
 pub fn report(turn: Turn, record: Record) -> Text {
   aftermath = turn.aftermath()
-  move_report(turn, record) + match (aftermath.traded, aftermath.riffles) {
+  move_report(turn, record) + match (aftermath.snap?.pages, aftermath.riffle is not none) {
     (some(leaves), true) => " The snap traded {pair(leaves)}, and brought a riffle."
     (some(leaves), false) => " The snap traded {pair(leaves)}."
     (none, true) => " That brought a riffle."
