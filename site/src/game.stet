@@ -88,7 +88,7 @@ pub fn Game.glue(self) -> Glue {
 }
 
 // This is none once the glue is as weak as it gets.
-pub fn Game.turns_until_glue_dries(self) -> Int? {
+pub fn Game.turns_until_glue_weakens(self) -> Int? {
   claim (result is none) == (@glue_age() >= 60)
   claim if result is some(turns) { 1 <= turns <= 10 and (@glue_age() + turns) % 10 == 0 }
 
@@ -169,7 +169,7 @@ pub fn Game.after(self, move: Move) -> Game {
   claim result.column == if riffles { riffle.riffled(parted) } else { parted }
   claim result.riffled_at == if riffles { result.turns_taken } else { @riffled_at }
   claim if riffles {
-    result.glue() == 40 and result.turns_until_glue_dries() == 10
+    result.glue() == 40 and result.turns_until_glue_weakens() == 10
   }
 
   // With neither, as always under the original rules, a turn is just its move.

@@ -63,7 +63,7 @@ test "a move of any kind on the tenth turn weakens the glue, unless it brings a 
 test "the glue loses five every ten turns, down to ten" {
   games = [0, 9, 10, 59, 60, 500].map(turns_taken => Game { ..deal(1), turns_taken })
   expect games.map(game => Int(game.glue())) == [40, 40, 35, 15, 10, 10]
-  expect games.map(game => game.turns_until_glue_dries()) == [10, 1, 10, 1, none, none]
+  expect games.map(game => game.turns_until_glue_weakens()) == [10, 1, 10, 1, none, none]
 }
 
 fn grips_of(game: Game) -> Text {
@@ -126,7 +126,7 @@ test "a pull that leaves three contacts brings a riffle, and the glue starts ove
       + "Sato Glaziers Hatters Torres Usman Inns Vogel Joiners Wong"
   expect game.column.leaves[11..].all(leaf => leaf.book == :white)
   expect game.gained == Both { yellow: 1, white: 5 } and grips_of(game) == "1 2 3 4 5 6 7 8 9 10 11"
-  expect game.glue() == 40 and game.turns_until_glue_dries() == 10
+  expect game.glue() == 40 and game.turns_until_glue_weakens() == 10
 
   for move in idle(9) { game = game.after(move) }
   expect game.turns_taken == 15 and game.glue() == 40

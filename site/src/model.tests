@@ -167,7 +167,7 @@ test "whole games match the model, and end by turn 190 under the revised rules" 
     expect Book.all.all(book => game.column.clamps.of(book) == model.clamps.of(book))
     expect game.to_move == model.mover and game.winner == model.winner
     expect game.glue() == model.glue
-    expect model.glue == 10 or game.turns_until_glue_dries() == model.until_weaker
+    expect model.glue == 10 or game.turns_until_glue_weakens() == model.until_weaker
     expect game.turns_until_snap() == if rules == :revised { some(model.until_snap) } else { none }
   }
 

@@ -9,7 +9,7 @@ pub view Scoreboard(game: Game) {
     <Score book={:yellow} gained={game.gained.yellow}/>
     <p class="glue">
       <span>"Glue bears " <strong>"{game.glue()}"</strong> " a page "</span>
-      if game.winner is none { <small>{words.glue_note(game)}</small> }
+      if words.glue_note(game) is some(note) { <small>{note}</small> }
     </p>
     <p class="count" class.near={game.threatened_row() is not none}>{words.snap_note(game)}</p>
     <Score book={:white} gained={game.gained.white}/>

@@ -72,8 +72,10 @@ fn clamped_pages(game: Game, row: ClampRow) -> Text {
   "from {heading(leaves[row])} to {heading(leaves[row + column.clamp_span - 1])}"
 }
 
-pub fn glue_note(game: Game) -> Text {
-  turns = game.turns_until_glue_dries() else return "and gets no weaker"
+// This and `snap_note` are the scoreboard's countdowns, and both stop once a book has won.
+pub fn glue_note(game: Game) -> Text? {
+  if game.winner is not none { return none }
+  turns = game.turns_until_glue_weakens() else return "and gets no weaker"
   "and weakens in {turns.with_noun("turn", "turns")}"
 }
 
